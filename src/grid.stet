@@ -1,0 +1,48 @@
+// The squares that the map is made of. North is up, so y grows to the south.
+
+// A tile is two characters wide, so this fits an 80 by 24 terminal with the instruments beside it.
+pub const columns = 29
+pub const rows = 21
+
+pub table Direction | dx: Int | dy: Int {
+  north             | 0       | -1
+  east              | 1       | 0
+  south             | 0       | 1
+  west              | -1      | 0
+}
+
+// A tile may be off the map, as the neighbor of one at the edge is.
+pub data Tile { x: Int, y: Int }
+
+pub fn Tile.is_on_map(self) -> Bool { 0 <= @x < columns and 0 <= @y < rows }
+
+pub fn Tile.toward(self, direction: Direction) -> Tile {
+  Tile { x: @x + direction.dx, y: @y + direction.dy }
+}
+
+// Where this tile is in a list that has an item for each, row by row.
+pub fn Tile.index(self) -> Size {
+  require @is_on_map()
+
+  @y * columns + @x
+}
+
+// A rectangle of tiles.
+pub data Area { left: Int, top: Int, width: Int, height: Int }
+
+pub const whole_map = Area { left: 0, top: 0, width: columns, height: rows }
+
+// The tiles, row by row.
+pub fn Area.tiles(self) -> List<Tile> {
+  var tiles = List<Tile>()
+  for y in @top..@top + @height {
+    for x in @left..@left + @width { tiles.push(Tile { x, y }) }
+  }
+
+  tiles
+}
+
+test "the map's tiles are listed in the order of their indexes" {
+  for index, tile in whole_map.tiles() { expect tile.index() == index }
+  expect not Tile { x: 0, y: 0 }.toward(:north).is_on_map()
+}

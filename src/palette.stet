@@ -1,0 +1,15 @@
+// The game's colors. Everything has its own characters too, so that it can be played without them.
+import extra/tui { Color }
+
+pub const hedge = Color.numbered(22)
+pub const grass = Color.numbered(71)
+pub const crops = Color.numbered(143)
+pub const stalks = Color.numbered(94)
+pub const pasture = Color.numbered(65)
+pub const wood = Color.numbered(28)
+pub const leaves = Color.numbered(233)
+pub const marsh = Color.numbered(66)
+pub const reeds = Color.numbered(23)
+pub const water = Color.numbered(25)
+pub const ripples = Color.numbered(117)
+pub const white = Color.numbered(231)
