@@ -11,6 +11,13 @@ pub table Direction | dx: Int | dy: Int {
   west              | -1      | 0
 }
 
+pub table Direction.opposite(self) -> Direction {
+  :north => :south
+  :east  => :west
+  :south => :north
+  :west  => :east
+}
+
 // A tile may be off the map, as the neighbor of one at the edge is.
 pub data Tile { x: Int, y: Int }
 
@@ -19,6 +26,8 @@ pub fn Tile.is_on_map(self) -> Bool { 0 <= @x < columns and 0 <= @y < rows }
 pub fn Tile.toward(self, direction: Direction) -> Tile {
   Tile { x: @x + direction.dx, y: @y + direction.dy }
 }
+
+pub fn Tile.neighbors(self) -> List<Tile> { Direction.all.map(direction => @toward(direction)) }
 
 // Where this tile is in a list that has an item for each, row by row.
 pub fn Tile.index(self) -> Size {

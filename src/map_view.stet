@@ -1,7 +1,7 @@
 // Draws the map.
 import extra/tui { Frame, Style }
-import ./country { Country, Cover }
-import ./grid { Tile, whole_map }
+import ./country { Country, Cover, Gate }
+import ./grid { Direction, Tile, whole_map }
 import ./palette
 
 // Two characters make a tile about square.
@@ -27,7 +27,46 @@ fn ground_look(country: Country, tile: Tile) -> Look {
   match country.ground(tile) {
     :hedge => look("::", palette.wood, palette.hedge)
     :river => look("~~", palette.ripples, palette.water)
+    :lane => look(road_text(country.exits(tile)), palette.lane, palette.hedge)
+    :ford => look(ford_text(country.exits(tile)), palette.white, palette.water)
     :field(index) => cover_look(country.fields[index].cover)
+  }
+}
+
+fn road_text(exits: [Direction]) -> Str {
+  road_piece(exits.has(:north), exits.has(:east), exits.has(:south), exits.has(:west))
+}
+
+table road_piece(north: Bool, east: Bool, south: Bool, west: Bool) -> Str {
+  true  | true  | true  | true  => "╋━"
+  true  | true  | true  | false => "┣━"
+  true  | true  | false | true  => "┻━"
+  true  | true  | false | false => "┗━"
+  true  | false | true  | true  => "┫ "
+  true  | false | true  | false => "┃ "
+  true  | false | false | true  => "┛ "
+  true  | false | false | false => "╹ "
+  false | true  | true  | true  => "┳━"
+  false | true  | true  | false => "┏━"
+  false | true  | false | true  => "━━"
+  false | true  | false | false => "╺━"
+  false | false | true  | true  => "┓ "
+  false | false | true  | false => "╻ "
+  false | false | false | true  => "╸ "
+  false | false | false | false => "  "
+}
+
+fn ford_text(exits: [Direction]) -> Str {
+  if exits.has(:east) { "╍╍" } else { "╏~" }
+}
+
+// The arrow points at the lane that the gate opens onto, since a corner may have two beside it.
+fn gate_text(gate: Gate) -> Str {
+  match (gate.lane.x - gate.inside.x, gate.lane.y - gate.inside.y) {
+    (-1, _) => "◂#"
+    (1, _) => "#▸"
+    (_, -1) => "▴#"
+    else => "▾#"
   }
 }
 
@@ -37,4 +76,7 @@ fn paint(edit frame: Frame, tile: Tile, tile_look: Look) {
 
 pub fn draw_country(edit frame: Frame, country: Country) {
   for tile in whole_map.tiles() { paint(edit frame, tile, ground_look(country, tile)) }
+  for gate in country.fields.filter_map(field => field.gate) {
+    paint(edit frame, gate.inside, look(gate_text(gate), palette.black, palette.grass))
+  }
 }

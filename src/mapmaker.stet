@@ -1,7 +1,8 @@
 // Makes up a stretch of countryside.
 import random { Rng }
-import ./country { Country, Cover, Field }
-import ./grid { Area, Tile, columns, rows, whole_map }
+import ./country { Country, Cover, Field, Gate }
+import ./grid { Area, Direction, Tile, columns, rows, whole_map }
+import ./lanes
 
 // A field's sides, in tiles. The longest has to leave room for two of the shortest and a hedge.
 const shortest_side = 2
@@ -10,11 +11,26 @@ const longest_side = 4
 // Grass is listed more than once to make it the commonest.
 const dry_covers: List<Cover> = [:grass, :grass, :grass, :grass, :grass, :crops, :sheep, :wood]
 
+// Drafts countries until one is worth driving. That usually takes a few.
 pub fn make(edit rng: Rng) -> Country {
-  var country = Country.new()
-  enclose(edit country, whole_map, edit rng)
-  run_river(edit country, edit rng)
-  country
+  loop {
+    var country = Country.new()
+    enclose(edit country, whole_map, edit rng)
+    run_river(edit country, edit rng)
+    lanes.lay_network(edit country, edit rng)
+    hang_gates(edit country, edit rng)
+    if is_worth_driving(country) { return country }
+  }
+}
+
+// It needs a choice of fords, dead ends to blunder into, and somewhere to land on each side.
+fn is_worth_driving(country: Country) -> Bool {
+  roads = whole_map.tiles().filter(tile => country.is_road(tile))
+  gates = country.fields.filter_map(field => field.gate)
+  2 <= roads.count(tile => country.ground(tile) is :ford) <= 3
+    and roads.count(tile => country.exits(tile).size == 1) >= 6
+    and gates.count(gate => gate.lane.x < columns / 3) >= 5
+    and gates.count(gate => gate.lane.x >= columns - columns / 3) >= 5
 }
 
 // Splits an area across its longer side until the pieces are small enough to be fields. The strips
@@ -38,10 +54,24 @@ fn enclose(edit country: Country, area: Area, edit rng: Rng) {
 
 // The river winds from north to south, across the way that the balloon flies.
 fn run_river(edit country: Country, edit rng: Rng) {
-  for tile in river_course(edit rng) {
+  course = river_course(edit rng)
+  was_hedge = course.filter(tile => country.ground(tile) is :hedge)
+  for tile in course {
     if country.ground(tile) is :field(index) { country.fields[index].cover = :marsh }
     country.lay(tile, :river)
   }
+
+  for tile in was_hedge {
+    if has_hedge_across(country, tile) { country.lay(tile, :ford) }
+  }
+}
+
+// Whether a hedge comes down to both banks here, so that a lane along it could cross.
+fn has_hedge_across(country: Country, tile: Tile) -> Bool {
+  [Direction.north, :east].any(direction => {
+    banks = [tile.toward(direction), tile.toward(direction.opposite())]
+    banks.all(bank => bank.is_on_map() and country.ground(bank) is :hedge)
+  })
 }
 
 fn river_course(edit rng: Rng) -> List<Tile> {
@@ -57,4 +87,22 @@ fn river_course(edit rng: Rng) -> List<Tile> {
   }
 
   course
+}
+
+// Gives most clear fields a gate. Every lane that's left is part of the one network by now.
+fn hang_gates(edit country: Country, edit rng: Rng) {
+  for index in 0..country.fields.size {
+    if country.fields[index].cover.is_clear and rng.chance(0.9) {
+      gate = rng.choice(places_for_gate(country, country.fields[index].area))
+      country.fields[index].gate = gate
+    }
+  }
+}
+
+fn places_for_gate(country: Country, area: Area) -> List<Gate> {
+  area.tiles().flat_map(inside => {
+    inside.neighbors()
+      .filter(lane => country.ground(lane) is :lane)
+      .map(lane => Gate { inside, lane })
+  })
 }

@@ -13,3 +13,5 @@ pub const reeds = Color.numbered(23)
 pub const water = Color.numbered(25)
 pub const ripples = Color.numbered(117)
 pub const white = Color.numbered(231)
+pub const lane = Color.numbered(230)
+pub const black = Color.numbered(16)
