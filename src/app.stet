@@ -1,12 +1,6 @@
-// The state of the program. This module knows nothing about the screen.
-import random
-import ./country { Country }
-import ./mapmaker
+// The state of the program around the chase. This module knows nothing about the screen.
+import ./chase { Chase }
 
-// A map's number decides everything about it, so that it can be played again or shared.
-pub type App { pub readonly map_number: u32, pub readonly country: Country }
+pub type App { pub readonly map_number: u32, pub chase: Chase }
 
-pub fn App.new(map_number: u32) -> App {
-  var rng = random.new(map_number)
-  App { map_number, country: mapmaker.make(edit rng) }
-}
+pub fn App.new(map_number: u32) -> App { App { map_number, chase: Chase.new(map_number) } }

@@ -1,8 +1,10 @@
 // Draws the map.
 import extra/tui { Frame, Style }
+import ./chase { Chase }
 import ./country { Country, Cover, Gate }
 import ./grid { Direction, Tile, whole_map }
 import ./palette
+import ./van { Van }
 
 // Two characters make a tile about square.
 pub const tile_width = 2
@@ -74,9 +76,27 @@ fn paint(edit frame: Frame, tile: Tile, tile_look: Look) {
   frame.put(tile.x * tile_width, tile.y, tile_look.text, tile_look.style)
 }
 
-pub fn draw_country(edit frame: Frame, country: Country) {
+fn draw_country(edit frame: Frame, country: Country) {
   for tile in whole_map.tiles() { paint(edit frame, tile, ground_look(country, tile)) }
   for gate in country.fields.filter_map(field => field.gate) {
     paint(edit frame, gate.inside, look(gate_text(gate), palette.black, palette.grass))
   }
+}
+
+table van_text(direction: Direction) -> Str {
+  :north => "▲▲"
+  :east  => "■►"
+  :south => "▼▼"
+  :west  => "◄■"
+}
+
+// The van points the way that it will turn, so that the player can see that their key was taken.
+fn draw_van(edit frame: Frame, van: Van) {
+  text = if van.is_moving { van_text(van.next_turn else van.heading) } else { "■■" }
+  paint(edit frame, van.at, look(text, palette.black, palette.van))
+}
+
+pub fn draw_chase(edit frame: Frame, chase: Chase) {
+  draw_country(edit frame, chase.country)
+  draw_van(edit frame, chase.van)
 }

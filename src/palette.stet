@@ -15,3 +15,4 @@ pub const ripples = Color.numbered(117)
 pub const white = Color.numbered(231)
 pub const lane = Color.numbered(230)
 pub const black = Color.numbered(16)
+pub const van = Color.numbered(226)

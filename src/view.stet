@@ -1,17 +1,44 @@
 // What the screen shows, and what each key does.
 import extra/term_ui as ui
-import extra/tui { Style }
+import extra/tui { Key, Style }
 import ./app { App }
-import ./grid
+import ./game_time
+import ./grid { Direction }
 import ./map_view
+
+// How long a tick of the game takes in real time.
+const beat = 125ms
 
 // This runs again after every key or timer, so it changes the state only inside a handler.
 pub fn show(edit app: App) {
-  ui.label("BALLOON CHASE CREW  map {app.map_number}", style: Style { bold: true })
+  if ui.every("tick", beat) { app.chase.tick() }
+  handle_driving_keys(edit app)
+  if ui.is_pressed(:char('q')) { ui.quit() }
+
+  ui.label(
+    "BALLOON CHASE CREW  map {app.map_number}  {game_time.format(app.chase.now)}",
+    style: Style { bold: true },
+  )
   ui.canvas(width: :fixed(map_view.width), height: :fixed(grid.rows), (edit frame) => {
-    map_view.draw_country(edit frame, app.country)
+    map_view.draw_chase(edit frame, app.chase)
   })
 
-  if ui.is_pressed(:char('q'), help: "quit") { ui.quit() }
-  ui.key_help()
+  ui.label("arrows drive  space stop  q quit")
+}
+
+table steering_keys(direction: Direction) -> [Key; 2] {
+  :north => [:up, :char('k')]
+  :east  => [:right, :char('l')]
+  :south => [:down, :char('j')]
+  :west  => [:left, :char('h')]
+}
+
+fn handle_driving_keys(edit app: App) {
+  for direction in Direction.all {
+    for key in steering_keys(direction) {
+      if ui.is_pressed(key) { app.chase.steer(direction) }
+    }
+  }
+
+  if ui.is_pressed(:char(' ')) { app.chase.brake() }
 }

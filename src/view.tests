@@ -1,14 +1,51 @@
 // A Session runs the view with no terminal.
 
-// Returns the text on the screen after these keys are typed.
-fn screen_after(keys: Str) -> Text {
-  var app = App.new(7), session = ui.Session.new((80, 24))
-  session.send_keys(keys)
-  frame = session.render((edit provider) => with ui.View = edit provider { show(edit app) })
+type Game { app: App, session: ui.Session }
+
+fn Game.new(map_number: u32) -> Game {
+  var game = Game { app: App.new(map_number), session: ui.Session.new((80, 24)) }
+  _ = game.screen()
+  game
+}
+
+fn Game.screen(edit self) -> Text {
+  frame = @session.render((edit provider) => with ui.View = edit provider { show(edit @app) })
   frame.text()
 }
 
+fn Game.press(edit self, keys: Str) {
+  @session.send_keys(keys)
+  _ = @screen()
+}
+
+fn Game.wait(edit self, beats: Int) {
+  for _ in 0..beats {
+    @session.advance(beat)
+    _ = @screen()
+  }
+}
+
+table keys_for(direction: Direction) -> (Str, Str) {
+  :north => ("\x1b[A", "k")
+  :south => ("\x1b[B", "j")
+  :east  => ("\x1b[C", "l")
+  :west  => ("\x1b[D", "h")
+}
+
 test "the screen shows the map and the keys" {
-  screen = screen_after("")
+  var game = Game.new(7)
+  screen = game.screen()
   expect screen.contains("map 7") and screen.contains("~~") and screen.contains("quit")
+}
+
+test "an arrow or a letter drives the van, and Space stops it" {
+  var game = Game.new(each(1, 2, 3))
+  start = game.app.chase.van.at
+  direction = each(Direction.all)
+  is_open = game.app.chase.country.is_road(start.toward(direction))
+  game.press(each(keys_for(direction).0, keys_for(direction).1))
+  game.wait(1)
+  game.press(" ")
+  game.wait(8)
+  expect game.app.chase.van.at == if is_open { start.toward(direction) } else { start }
 }

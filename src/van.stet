@@ -1,0 +1,74 @@
+// The van. It follows its lane round bends by itself, and the player chooses the turns.
+import ./country { Country }
+import ./game_time { Ticks }
+import ./grid { Direction, Tile }
+
+const lane_ticks = 6
+const ford_ticks = 24
+
+// How long the van has to spend on a tile before it can leave.
+pub fn crossing_time(country: Country, tile: Tile) -> Ticks {
+  if country.ground(tile) is :ford { ford_ticks } else { lane_ticks }
+}
+
+pub type Van {
+  pub readonly at: Tile,
+  // The way that it last moved.
+  pub readonly heading: Direction,
+  // The way that the player last steered, until the van gets a chance to go that way.
+  pub readonly next_turn: Direction? = none,
+  pub readonly is_moving: Bool = false,
+  // How much longer it takes to cross this tile. This runs down while it's parked too, so that a
+  // parked van pulls away at once.
+  pub readonly delay: Ticks = 0,
+}
+
+pub fn Van.new(at: Tile, heading: Direction) -> Van { Van { at, heading } }
+
+// A parked van sets off only if there's a road that way.
+pub fn Van.steer(edit self, country: Country, direction: Direction) {
+  claim @at == old @at and @delay == old @delay
+
+  if @is_moving or country.is_road(@at.toward(direction)) {
+    @next_turn = direction
+    @is_moving = true
+  }
+}
+
+pub fn Van.stop(edit self) {
+  claim @at == old @at and @delay == old @delay and not @is_moving
+
+  @next_turn = none
+  @is_moving = false
+}
+
+pub fn Van.tick(edit self, country: Country) {
+  // It keeps to the road, and never jumps.
+  claim @at == old @at or (are_neighbors(old @at, @at) and country.ground(@at) is :lane | :ford)
+
+  // Nothing gets it across a tile any sooner.
+  claim if old @delay > 1 { @at == old @at and @delay == old @delay - 1 }
+  claim if @at != old @at { @delay == crossing_time(country, @at) }
+
+  if @delay > 0 { @delay -= 1 }
+  if @delay > 0 or not @is_moving { return }
+  direction = @way_on(country) else return @stop()
+
+  // A turn is also forgotten once the lane bends away from it, or it would become a U-turn.
+  if @next_turn == some(direction) or @next_turn == some(direction.opposite()) { @next_turn = none }
+  @at = @at.toward(direction)
+  @heading = direction
+  @delay = crossing_time(country, @at)
+}
+
+spec fn are_neighbors(a: Tile, b: Tile) -> Bool { (a.x - b.x).abs() + (a.y - b.y).abs() == 1 }
+
+// The turn that was asked for, or else straight on, or else round the bend. Returns none at a dead
+// end, or at a T-junction where the player hasn't chosen.
+fn Van.way_on(self, country: Country) -> Direction? {
+  exits = country.exits(@at)
+  if @next_turn is some(turn) and exits.has(turn) { return turn }
+  if exits.has(@heading) { return @heading }
+  [bend] = exits.filter(exit => exit != @heading.opposite()) else return none
+  bend
+}
