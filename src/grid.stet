@@ -51,6 +51,33 @@ pub fn Area.tiles(self) -> List<Tile> {
   tiles
 }
 
+// A place, measured from the map's top left corner in much finer units than tiles.
+pub data Point { x: Int, y: Int }
+
+pub const units_per_tile = 1000
+pub const units_per_km = 4 * units_per_tile
+
+pub fn Point.tile(self) -> Tile {
+  Tile { x: @x.floor_div(units_per_tile), y: @y.floor_div(units_per_tile) }
+}
+
+pub fn Point.distance_to(self, other: Point) -> Size {
+  (dx, dy) = (other.x - @x, other.y - @y)
+  (dx * dx + dy * dy).isqrt()
+}
+
+pub fn Area.middle(self) -> Point {
+  Point {
+    x: @left * units_per_tile + @width * units_per_tile / 2,
+    y: @top * units_per_tile + @height * units_per_tile / 2,
+  }
+}
+
+pub fn Tile.middle(self) -> Point { Area { left: @x, top: @y, width: 1, height: 1 }.middle() }
+
+expect Area { left: 2, top: 1, width: 3, height: 2 }.middle() == Point { x: 3500, y: 2000 }
+expect Point { x: -1, y: 1999 }.tile() == Tile { x: -1, y: 1 }
+
 test "the map's tiles are listed in the order of their indexes" {
   for index, tile in whole_map.tiles() { expect tile.index() == index }
   expect not Tile { x: 0, y: 0 }.toward(:north).is_on_map()
