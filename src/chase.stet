@@ -1,20 +1,35 @@
 // One chase, from start to finish. It knows nothing about the screen or the real clock.
-import random
-import ./country { Country }
+import ./balloon { Balloon }
+import ./country { Country, Gate }
 import ./game_time { Ticks }
-import ./grid { Direction, Tile }
-import ./mapmaker
+import ./grid { Direction }
+import ./setting { Setting }
 import ./van { Van }
+import ./weather { Weather, launch_level }
 
-pub type Chase { pub readonly country: Country, pub readonly now: Ticks = 0, pub readonly van: Van }
+pub type Chase {
+  pub readonly country: Country,
+  // This is private, so that neither the screen nor the forecast can look ahead.
+  weather: Weather,
+  pub readonly now: Ticks = 0,
+  pub readonly balloon: Balloon,
+  pub readonly van: Van,
+}
+  // She only ever makes for the nearest clear field downwind that has a gate.
+  claim @balloon.obeys_pilot(@country.fields)
+  // She never comes down among crops, sheep, trees or reeds, or where the van can't get in.
+  claim if @balloon.stage is :down(_) {
+    any field in @country.fields {
+      @balloon.at == field.area.middle() and field.cover is :grass and field.gate is not none
+    }
+  }
 
-// A map's number decides everything about it, so that it can be played again or shared.
-pub fn Chase.new(map_number: u32) -> Chase {
-  var rng = random.new(map_number)
-  country = mapmaker.make(edit rng)
-  gates = country.fields.filter_map(field => field.gate)
-  gate = gates.min_by(each => each.lane.x) else panic("a country has gates")
-  Chase { country, van: Van.new(gate.lane, :east) }
+pub fn Chase.new(take setting: Setting) -> Chase {
+  proved require setting.balloon.obeys_pilot(setting.country.fields)
+  proved require setting.balloon.stage is :drifting
+
+  Setting { country, weather, balloon, van_start } = take setting
+  Chase { country, weather, balloon, van: Van.new(van_start, :east) }
 }
 
 pub fn Chase.steer(edit self, direction: Direction) { @van.steer(@country, direction) }
@@ -22,6 +37,13 @@ pub fn Chase.steer(edit self, direction: Direction) { @van.steer(@country, direc
 pub fn Chase.brake(edit self) { @van.stop() }
 
 pub fn Chase.tick(edit self) {
+  wind = @weather.wind_at(launch_level, @now)
   @now += 1
+  @balloon.fly(@country.fields, wind, @now)
   @van.tick(@country)
+}
+
+// The gate of her field, once she has picked one.
+pub fn Chase.meeting_gate(self) -> Gate? {
+  if @balloon.stage is :drifting { none } else { @country.fields[@balloon.choice.field].gate }
 }

@@ -66,6 +66,11 @@ pub fn Point.distance_to(self, other: Point) -> Size {
   (dx * dx + dy * dy).isqrt()
 }
 
+// In degrees clockwise from north.
+pub fn Point.bearing_to(self, other: Point) -> F64 {
+  F64(other.x - @x).atan2(F64(@y - other.y)).to_degrees()
+}
+
 pub fn Area.middle(self) -> Point {
   Point {
     x: @left * units_per_tile + @width * units_per_tile / 2,

@@ -2,7 +2,7 @@
 import extra/tui { Frame, Style }
 import ./chase { Chase }
 import ./country { Country, Cover, Gate }
-import ./grid { Direction, Tile, whole_map }
+import ./grid { Area, Direction, Point, Tile, whole_map }
 import ./palette
 import ./van { Van }
 
@@ -96,7 +96,30 @@ fn draw_van(edit frame: Frame, van: Van) {
   paint(edit frame, van.at, look(text, palette.black, palette.van))
 }
 
+// The balloon is placed to the nearest character, which is finer than a tile.
+fn draw_balloon(edit frame: Frame, at: Point) {
+  column = (at.x * tile_width / grid.units_per_tile - 1).clamp(0, width - 2)
+  frame.put(column, at.tile().y, "()", Style {
+    color: palette.white,
+    background: palette.balloon,
+    bold: true,
+  })
+}
+
+fn draw_chosen_field(edit frame: Frame, area: Area, gate: Gate) {
+  for tile in area.tiles() {
+    paint(edit frame, tile, look("╳╳", palette.balloon, palette.chosen_field))
+  }
+
+  paint(edit frame, gate.inside, look(gate_text(gate), palette.black, palette.white))
+}
+
 pub fn draw_chase(edit frame: Frame, chase: Chase) {
   draw_country(edit frame, chase.country)
+  if chase.meeting_gate() is some(gate) {
+    draw_chosen_field(edit frame, chase.country.fields[chase.balloon.choice.field].area, gate)
+  }
+
+  draw_balloon(edit frame, chase.balloon.at)
   draw_van(edit frame, chase.van)
 }

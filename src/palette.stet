@@ -16,3 +16,5 @@ pub const white = Color.numbered(231)
 pub const lane = Color.numbered(230)
 pub const black = Color.numbered(16)
 pub const van = Color.numbered(226)
+pub const balloon = Color.numbered(160)
+pub const chosen_field = Color.numbered(217)

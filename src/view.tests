@@ -1,4 +1,5 @@
 // A Session runs the view with no terminal.
+import ./balloon { fuel_time }
 
 type Game { app: App, session: ui.Session }
 
@@ -48,4 +49,11 @@ test "an arrow or a letter drives the van, and Space stops it" {
   game.press(" ")
   game.wait(8)
   expect game.app.chase.van.at == if is_open { start.toward(direction) } else { start }
+}
+
+test "her field is marked once she has picked it" {
+  var game = Game.new(7)
+  expect game.screen().contains("()") and not game.screen().contains("╳")
+  game.wait(fuel_time)
+  expect game.screen().contains("╳")
 }

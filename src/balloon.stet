@@ -1,0 +1,93 @@
+// The balloon's flight. She drifts with the wind until she's down to her reserve of fuel, and then
+// works her way down to the field that she has picked.
+import ./country { Field }
+import ./game_time { Ticks, ticks_per_minute }
+import ./grid { Point }
+import ./pilot
+import ./wind { Wind }
+
+// When she gets down to her reserve.
+pub const fuel_time = 22 * ticks_per_minute
+
+// How far she goes in a tick on her way down, which is about 11 km/h.
+const approach_step = 60
+
+// `down` holds the time when she touched down.
+pub type Stage = drifting | landing | down(Ticks)
+
+// A field, with where she was and the wind that she was in when she judged it the best.
+pub data Choice { field: Size, from: Point, wind: Wind }
+
+pub type Balloon {
+  pub readonly at: Point,
+  // She always has a field in view while she drifts, and keeps to it once she's landing.
+  pub readonly choice: Choice,
+  pub readonly stage: Stage = :drifting,
+}
+  claim if @stage is :drifting { @choice.from == @at }
+
+pub spec fn Balloon.obeys_pilot(self, fields: [Field]) -> Bool {
+  pilot.is_best_field(fields, @choice.field, @choice.from, @choice.wind)
+    and (@stage is not :down(_) or @at == fields[@choice.field].area.middle())
+}
+
+// Returns none if this is off the map, or there's nowhere to land downwind of it.
+pub fn Balloon.aloft(fields: [Field], at: Point, wind: Wind) -> Balloon? {
+  claim if result is some(balloon) {
+    balloon.obeys_pilot(fields)
+      and balloon.at == at
+      and balloon.choice.wind == wind
+      and balloon.stage is :drifting
+  }
+
+  if not at.tile().is_on_map() { return none }
+  field = try pilot.choose_field(fields, at, wind)
+  Balloon { at, choice: Choice { field, from: at, wind } }
+}
+
+// Flies for the tick that ends at `now`.
+pub fn Balloon.fly(edit self, fields: [Field], wind: Wind, now: Ticks) {
+  claim if (old self).obeys_pilot(fields) { @obeys_pilot(fields) }
+
+  // While she drifts she goes with the wind, and judges the fields by it.
+  claim if old @stage is :drifting and @at != old @at {
+    @at == wind.carry(old @at) and @choice.from == @at and @choice.wind == wind
+  }
+
+  // She never drifts on without fuel, changes her mind about a field or takes off again.
+  claim if now >= fuel_time { @stage is not :drifting }
+  claim if old @stage is not :drifting { @choice == old @choice and @stage is not :drifting }
+  claim if old @stage is :down(_) { self == old self }
+  claim if old @stage is not :down(_) and @stage is :down(time) { time == now }
+
+  match @stage {
+    :drifting => @drift(fields, wind, now)
+    :landing => @approach(fields[@choice.field].area.middle(), now)
+    :down(_) => {}
+  }
+}
+
+// If the wind would carry her past her last field, she takes that field while she can.
+fn Balloon.drift(edit self, fields: [Field], wind: Wind, now: Ticks) {
+  if Balloon.aloft(fields, wind.carry(@at), wind) is some(onward) {
+    self = onward
+    if now >= fuel_time { @stage = :landing }
+  } else {
+    @stage = :landing
+  }
+}
+
+fn Balloon.approach(edit self, target: Point, now: Ticks) {
+  require @stage is :landing
+
+  distance = @at.distance_to(target)
+  if distance <= approach_step {
+    @at = target
+    @stage = :down(now)
+  } else {
+    @at = Point {
+      x: @at.x + (target.x - @at.x) * approach_step / distance,
+      y: @at.y + (target.y - @at.y) * approach_step / distance,
+    }
+  }
+}

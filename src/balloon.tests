@@ -1,0 +1,36 @@
+import ./grid { Tile }
+import ./sketches { plot }
+
+const start = Tile { x: 2, y: 10 }.middle()
+const to_the_east = Wind { east: 50, south: 0 }
+
+fn after_flying(fields: [Field], wind: Wind, time: Ticks) -> Balloon {
+  var balloon = Balloon.aloft(fields, start, to_the_east) else panic("she has no field")
+  for now in 1..=time { balloon.fly(fields, wind, now) }
+  balloon
+}
+
+test "she drifts until her fuel is low, and then lands in the next field" {
+  fields = [plot(8, 10), plot(18, 11), plot(25, 10)]
+  expect after_flying(fields, to_the_east, fuel_time - 1).stage is :drifting
+
+  deciding = after_flying(fields, to_the_east, fuel_time)
+  expect deciding.stage is :landing and deciding.at == Point { x: 2500 + 50 * fuel_time, y: 10500 }
+
+  landed = after_flying(fields, to_the_east, 2 * fuel_time)
+  expect landed.stage is :down(_) and landed.at.tile() == Tile { x: 18, y: 11 }
+}
+
+test "she lands early rather than pass the last field" {
+  balloon = after_flying([plot(5, 10), plot(8, 10)], to_the_east, fuel_time / 2)
+  expect balloon.stage is :down(_) and balloon.at.tile() == Tile { x: 8, y: 10 }
+}
+
+test "she keeps the field in view if the wind turns away from every field, or drops" {
+  wind = each(Wind { east: -50, south: 0 }, Wind { east: 0, south: 0 })
+  expect after_flying([plot(5, 10)], wind, 100).at.tile() == Tile { x: 5, y: 10 }
+}
+
+test "she doesn't take off with nowhere to land" {
+  expect Balloon.aloft([plot(0, 10)], start, to_the_east) is none
+}

@@ -1,0 +1,16 @@
+import ./game_time { ticks_per_minute }
+
+fn chase_on(map_number: u32) -> Chase { Chase.new(Setting.new(map_number)) }
+
+test "she's down within the hour, in a field whose gate the van can reach" (map_number: u32) {
+  var chase = chase_on(map_number)
+  for _ in 0..60 * ticks_per_minute {
+    chase.tick()
+    expect chase.balloon.at.tile().is_on_map()
+  }
+
+  gate = chase.meeting_gate() else panic("she has no field")
+  expect chase.balloon.stage is :down(_)
+  expect chase.country.ground(chase.balloon.at.tile()) == chase.country.ground(gate.inside)
+  expect chase.country.roads_from(chase.van.at).has(gate.lane)
+}
