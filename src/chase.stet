@@ -1,11 +1,22 @@
 // One chase, from start to finish. It knows nothing about the screen or the real clock.
-import ./balloon { Balloon }
+import ./balloon { Balloon, Stage, fuel_time }
 import ./country { Country, Gate }
 import ./game_time { Ticks }
 import ./grid { Direction }
+import ./radio { Call, Radio, Refusal, Request }
 import ./setting { Setting }
 import ./van { Van }
-import ./weather { Weather, launch_level }
+import ./weather { Level, Weather }
+
+// The last thing that she had to tell the crew.
+pub type News =
+  | launched
+  | agreed(Call)
+  | refused(Refusal)
+  | leveled(Level)
+  | low_on_fuel
+  | out_of_fields
+  | landed
 
 pub type Chase {
   pub readonly country: Country,
@@ -14,6 +25,8 @@ pub type Chase {
   pub readonly now: Ticks = 0,
   pub readonly balloon: Balloon,
   pub readonly van: Van,
+  pub readonly radio: Radio = Radio.new(),
+  pub readonly news: News = :launched,
 }
   // She only ever makes for the nearest clear field downwind that has a gate.
   claim @balloon.obeys_pilot(@country.fields)
@@ -36,11 +49,52 @@ pub fn Chase.steer(edit self, direction: Direction) { @van.steer(@country, direc
 
 pub fn Chase.brake(edit self) { @van.stop() }
 
+// Asks her to change height. Her answer is in `news`.
+pub fn Chase.call(edit self, request: Request) {
+  spec is_allowed =
+    (old @balloon).stage is :drifting and (old @radio).allows(request, old @now, fuel_time)
+  claim if is_allowed {
+    @radio.calls.size == old @radio.calls.size + 1
+  } else {
+    @radio == old @radio
+  }
+
+  claim @balloon == old @balloon and @now == old @now
+
+  deadline = if @balloon.stage is :drifting { fuel_time } else { @now }
+  @radio.call(request, @now, deadline) catch refusal {
+    @news = :refused(refusal)
+    return
+  }
+
+  @news = :agreed(@radio.calls[@radio.calls.size - 1])
+}
+
 pub fn Chase.tick(edit self) {
-  wind = @weather.wind_at(launch_level, @now)
+  // She drifts with the real wind at the height that the calls have put her at.
+  claim if old @balloon.stage is :drifting and @balloon.at != old @balloon.at {
+    @balloon.choice.wind == @weather.wind_at(@radio.level_at(old @now), old @now)
+      and @balloon.at == @balloon.choice.wind.carry(old @balloon.at)
+  }
+
+  claim @radio == old @radio
+
+  (stage, level) = (@balloon.stage, @radio.level_at(@now))
+  wind = @weather.wind_at(level, @now)
   @now += 1
   @balloon.fly(@country.fields, wind, @now)
   @van.tick(@country)
+  if @news_since(stage, level) is some(news) { @news = news }
+}
+
+// What there is to tell, given her stage and her level a tick ago.
+fn Chase.news_since(self, stage: Stage, level: Level) -> News? {
+  match (stage, @balloon.stage) {
+    (:drifting, :drifting) if @radio.level_at(@now) != level => :leveled(@radio.level_at(@now))
+    (:drifting, :landing) => if @now >= fuel_time { :low_on_fuel } else { :out_of_fields }
+    (:landing, :down(_)) => :landed
+    else => none
+  }
 }
 
 // The gate of her field, once she has picked one.

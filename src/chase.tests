@@ -14,3 +14,25 @@ test "she's down within the hour, in a field whose gate the van can reach" (map_
   expect chase.country.ground(chase.balloon.at.tile()) == chase.country.ground(gate.inside)
   expect chase.country.roads_from(chase.van.at).has(gate.lane)
 }
+
+test "a call leaves her track alone for two minutes, and then bends it" {
+  var called = chase_on(each(1, 2, 3))
+  var left_alone = copy called
+  called.call(each(Request.all))
+  for _ in 0..2 * ticks_per_minute {
+    called.tick()
+    left_alone.tick()
+    expect called.balloon == left_alone.balloon
+  }
+
+  called.tick()
+  left_alone.tick()
+  expect called.balloon.at != left_alone.balloon.at
+}
+
+test "she takes no calls once she has picked a field" {
+  var chase = chase_on(1)
+  while chase.balloon.stage is :drifting { chase.tick() }
+  chase.call(:climb)
+  expect chase.news == :refused(:too_late) and chase.radio.calls_left() == 3
+}

@@ -2,6 +2,7 @@
 import extra/term_ui as ui
 import extra/tui { Key, Style }
 import ./app { App }
+import ./chatter
 import ./game_time
 import ./grid { Direction }
 import ./map_view
@@ -13,6 +14,8 @@ const beat = 125ms
 pub fn show(edit app: App) {
   if ui.every("tick", beat) { app.chase.tick() }
   handle_driving_keys(edit app)
+  if ui.is_pressed(:char('c')) { app.chase.call(:climb) }
+  if ui.is_pressed(:char('d')) { app.chase.call(:descend) }
   if ui.is_pressed(:char('q')) { ui.quit() }
 
   ui.label(
@@ -23,7 +26,8 @@ pub fn show(edit app: App) {
     map_view.draw_chase(edit frame, app.chase)
   })
 
-  ui.label("arrows drive  space stop  q quit")
+  ui.label("Pilot: {chatter.latest(app.chase)}")
+  ui.label("arrows drive  space stop  c climb  d descend  q quit")
 }
 
 table steering_keys(direction: Direction) -> [Key; 2] {

@@ -57,3 +57,15 @@ test "her field is marked once she has picked it" {
   game.wait(fuel_time)
   expect game.screen().contains("╳")
 }
+
+test "she answers a call, and says when she has reached the new height" {
+  var game = Game.new(7)
+  game.press("c")
+  expect game.screen().contains("I'll be at 900 m in 2:00.")
+  game.press("d")
+  expect game.screen().contains("One thing at a time")
+  game.wait(23)
+  expect not game.screen().contains("Level at")
+  game.wait(1)
+  expect game.screen().contains("Level at 900 m.")
+}

@@ -10,6 +10,9 @@ pub type Level = Int where 0 <= it < level_count
 
 pub const launch_level: Level = 1
 
+// In meters.
+pub fn height(level: Level) -> Int { 300 * (level + 1) }
+
 // The wind turns and freshens with height. These are its usual turn from the prevailing wind, in
 // degrees, and its usual speed in km/h.
 table usual_wind(level: Level) -> (F64, F64) {

@@ -1,0 +1,76 @@
+// The calls that ask her to change height. Her height follows from the calls alone, so there's no
+// count or flag that could fall out of step with them.
+import ./game_time { Ticks, ticks_per_minute }
+import ./weather { Level, launch_level }
+
+pub const call_allowance = 3
+pub const delay = 2 * ticks_per_minute
+
+pub table Request | step: Int {
+  climb           | 1
+  descend         | -1
+}
+
+pub data Call { made_at: Ticks, request: Request, level: Level }
+
+pub type Refusal = no_calls_left | still_answering | too_high | too_low | too_late
+
+pub type Radio { pub readonly calls: List<Call> = [] }
+  // Nobody gets a fourth call.
+  claim @calls.size <= 3
+
+pub fn Radio.new() -> Radio { Radio {} }
+
+pub fn Radio.calls_left(self) -> Size { call_allowance - @calls.size }
+
+// Her height at any time, past or to come, going by the calls so far.
+pub fn Radio.level_at(self, time: Ticks) -> Level {
+  var level = launch_level
+  for call in @calls {
+    if call.made_at + delay <= time { level = call.level }
+  }
+
+  level
+}
+
+// The call that she has heard, but that hasn't taken effect yet.
+pub fn Radio.pending(self, now: Ticks) -> Call? {
+  @calls.first_where(call => now < call.made_at + delay)
+}
+
+// Makes a call, or says why it can't be made. `deadline` is when she stops drifting. Only one call
+// is open at a time, so that a key that's held down doesn't spend them all at once.
+pub fn Radio.call(edit self, request: Request, now: Ticks, deadline: Ticks) {
+  claim succeeds == (old self).allows(request, now, deadline)
+  claim if fails { self == old self }
+  claim if succeeds { @calls.size == old @calls.size + 1 }
+
+  // It moves her one level, from two minutes on, and changes nothing before that.
+  claim if succeeds {
+    every time: Ticks {
+      @level_at(time)
+        == (old self).level_at(time)
+          + if has_two_minutes_passed(now, time) { request.step } else { 0 }
+    }
+  }
+
+  if now + delay >= deadline { fail Refusal.too_late }
+  if @calls_left() == 0 { fail Refusal.no_calls_left }
+  if @pending(now) is not none { fail Refusal.still_answering }
+  level = Level.of(@level_at(now) + request.step) else {
+    fail if request is :climb { Refusal.too_high } else { Refusal.too_low }
+  }
+
+  @calls.push(Call { made_at: now, request, level })
+}
+
+pub spec fn Radio.allows(self, request: Request, now: Ticks, deadline: Ticks) -> Bool {
+  @calls.size < 3
+    and @calls.all(call => has_two_minutes_passed(call.made_at, now))
+    and has_two_minutes_passed(now, deadline - 1)
+    and @level_at(now) != if request is :climb { 3 } else { 0 }
+}
+
+pub spec fn has_two_minutes_passed(from: Int, to: Int) -> Bool {
+  (to - from) * game_time.seconds_per_tick >= 120
+}
