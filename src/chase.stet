@@ -4,6 +4,7 @@ import ./country { Country, Gate }
 import ./game_time { Ticks }
 import ./grid { Direction }
 import ./radio { Call, Radio, Refusal, Request }
+import ./reports { Reports }
 import ./setting { Setting }
 import ./van { Van }
 import ./weather { Level, Weather }
@@ -26,8 +27,11 @@ pub type Chase {
   pub readonly balloon: Balloon,
   pub readonly van: Van,
   pub readonly radio: Radio = Radio.new(),
+  pub readonly reports: Reports,
   pub readonly news: News = :launched,
 }
+  // No report gives away a wind that's still to come.
+  claim @reports.are_history(@weather, @now)
   // She only ever makes for the nearest clear field downwind that has a gate.
   claim @balloon.obeys_pilot(@country.fields)
   // She never comes down among crops, sheep, trees or reeds, or where the van can't get in.
@@ -42,7 +46,8 @@ pub fn Chase.new(take setting: Setting) -> Chase {
   proved require setting.balloon.stage is :drifting
 
   Setting { country, weather, balloon, van_start } = take setting
-  Chase { country, weather, balloon, van: Van.new(van_start, :east) }
+  reports = Reports.at_launch(weather)
+  Chase { country, weather, balloon, reports, van: Van.new(van_start, :east) }
 }
 
 pub fn Chase.steer(edit self, direction: Direction) { @van.steer(@country, direction) }
@@ -84,6 +89,11 @@ pub fn Chase.tick(edit self) {
   @now += 1
   @balloon.fly(@country.fields, wind, @now)
   @van.tick(@country)
+  if @balloon.stage is :drifting {
+    her_level = @radio.level_at(@now)
+    @reports.listen(@weather, @now, her_level, is_new_level: her_level != level)
+  }
+
   if @news_since(stage, level) is some(news) { @news = news }
 }
 

@@ -36,3 +36,14 @@ test "she takes no calls once she has picked a field" {
   chase.call(:climb)
   expect chase.news == :refused(:too_late) and chase.radio.calls_left() == 3
 }
+
+test "she reports her own level every two minutes and on arrival, and the office all every eight" {
+  var chase = chase_on(1)
+  for _ in 0..30 { chase.tick() }
+  expect chase.reports.latest.map(report => report.made_at) == [0, 24, 0, 0]
+  chase.call(:climb)
+  for _ in 30..60 { chase.tick() }
+  expect chase.reports.latest.map(report => report.made_at) == [0, 48, 54, 0]
+  for _ in 60..100 { chase.tick() }
+  expect chase.reports.latest.all(report => report.made_at == 96)
+}

@@ -1,5 +1,6 @@
 // Draws the map.
-import extra/tui { Frame, Style }
+import extra/term_ui as ui
+import extra/tui { Frame, Run, Style }
 import ./chase { Chase }
 import ./country { Country, Cover, Gate }
 import ./grid { Area, Direction, Point, Tile, whole_map }
@@ -96,14 +97,12 @@ fn draw_van(edit frame: Frame, van: Van) {
   paint(edit frame, van.at, look(text, palette.black, palette.van))
 }
 
+const balloon_look = look("()", palette.white, palette.balloon)
+
 // The balloon is placed to the nearest character, which is finer than a tile.
 fn draw_balloon(edit frame: Frame, at: Point) {
   column = (at.x * tile_width / grid.units_per_tile - 1).clamp(0, width - 2)
-  frame.put(column, at.tile().y, "()", Style {
-    color: palette.white,
-    background: palette.balloon,
-    bold: true,
-  })
+  frame.put(column, at.tile().y, balloon_look.text, balloon_look.style)
 }
 
 fn draw_chosen_field(edit frame: Frame, area: Area, gate: Gate) {
@@ -122,4 +121,29 @@ pub fn draw_chase(edit frame: Frame, chase: Chase) {
 
   draw_balloon(edit frame, chase.balloon.at)
   draw_van(edit frame, chase.van)
+}
+
+pub fn show_legend() {
+  legend_row(balloon_look, "balloon", look("■■", palette.black, palette.van), "van")
+  legend_row(cover_look(:grass), "clear", look("#▸", palette.black, palette.grass), "gate")
+  legend_row(cover_look(:crops), "crops", cover_look(:sheep), "sheep")
+  legend_row(cover_look(:wood), "wood", cover_look(:marsh), "marsh")
+  legend_row(
+    look("━━", palette.lane, palette.hedge),
+    "lane",
+    look("╍╍", palette.white, palette.water),
+    "ford",
+  )
+}
+
+fn legend_row(left: Look, left_name: Str, right: Look, right_name: Str) {
+  ui.styled_text(
+    [
+      Run { text: left.text, style: left.style },
+      Run { text: " {left_name}".pad_end(10) },
+      Run { text: right.text, style: right.style },
+      Run { text: " {right_name}" },
+    ],
+    wraps: false,
+  )
 }

@@ -5,6 +5,7 @@ import ./app { App }
 import ./chatter
 import ./game_time
 import ./grid { Direction }
+import ./instruments
 import ./map_view
 
 // How long a tick of the game takes in real time.
@@ -22,8 +23,12 @@ pub fn show(edit app: App) {
     "BALLOON CHASE CREW  map {app.map_number}  {game_time.format(app.chase.now)}",
     style: Style { bold: true },
   )
-  ui.canvas(width: :fixed(map_view.width), height: :fixed(grid.rows), (edit frame) => {
-    map_view.draw_chase(edit frame, app.chase)
+  ui.row(height: :fixed(grid.rows), gap: 1, () => {
+    ui.canvas(
+      width: :fixed(map_view.width),
+      (edit frame) => map_view.draw_chase(edit frame, app.chase),
+    )
+    instruments.show(app.chase)
   })
 
   ui.label("Pilot: {chatter.latest(app.chase)}")

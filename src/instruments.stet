@@ -1,0 +1,99 @@
+// The panel beside the map, while a chase is on.
+import extra/term_ui as ui
+import extra/tui { Run, Style }
+import ./balloon { fuel_time }
+import ./chase { Chase }
+import ./game_time { ticks_per_minute }
+import ./map_view
+import ./palette
+import ./radio
+import ./weather { level_count }
+import ./wind { Wind }
+
+const heading = Style { bold: true }
+const gauge_width = 10
+
+pub fn show(chase: Chase) {
+  ui.column(gap: 1, () => {
+    ui.column(() => fuel_gauge(chase))
+    ui.column(() => wind_table(chase))
+    ui.column(() => radio_status(chase))
+    ui.column(() => map_view.show_legend())
+  })
+}
+
+fn fuel_gauge(chase: Chase) {
+  match chase.balloon.stage {
+    :drifting => {
+      left = fuel_time - chase.now
+      full = (left * gauge_width).ceil_div(fuel_time)
+      color = if full <= 2 { palette.warning } else { palette.van }
+      ui.styled_text(
+        [
+          Run { text: "FUEL ", style: heading },
+          Run { text: "█".repeat(full) + "·".repeat(gauge_width - full), style: Style { color } },
+          Run { text: game_time.format(left).pad_start(6) },
+        ],
+        wraps: false,
+      )
+    }
+    :landing => ui.label("LANDING", style: Style { color: palette.van, bold: true })
+    :down(since) => ui.label("SHE'S WAITING {game_time.format(chase.now - since)}", style: Style {
+      color: palette.warning,
+      bold: true,
+    })
+  }
+}
+
+fn wind_table(chase: Chase) {
+  ui.label("WIND   to    km/h age", style: heading)
+  for level in reverse 0..level_count {
+    report = chase.reports.latest[level]
+    is_hers = chase.balloon.stage is :drifting and chase.radio.level_at(chase.now) == level
+    marker = if is_hers { "►" } else { " " }
+    height = marker + "{weather.height(level)}m".pad_start(5)
+    speed = report.wind.kmh().to_fixed(0)
+    age = "{(chase.now - report.made_at) / ticks_per_minute}m"
+    ui.label(
+      height.pad_end(7) + compass(report.wind).pad_end(6) + speed.pad_start(4) + age.pad_start(4),
+      style: Style { reverse: is_hers },
+    )
+  }
+}
+
+const arrows = "↑ ↗ → ↘ ↓ ↙ ← ↖"
+const compass_points = "N NNE NE ENE E ESE SE SSE S SSW SW WSW W WNW NW NNW"
+
+// The way that a wind blows to.
+fn compass(wind: Wind) -> Text {
+  "{nearest_mark(arrows, wind)} {nearest_mark(compass_points, wind)}"
+}
+
+// The marks are evenly spaced, clockwise from north.
+fn nearest_mark(marks: Str, wind: Wind) -> Text {
+  choices = marks.words().list()
+  steps =
+    (wind.bearing() / 360.0 * F64(choices.size)).round().to_int() else panic("a wind is finite")
+  choices[steps.floor_mod(choices.size)]
+}
+
+test compass {
+  Wind.blowing(0.0, 9.0)   => "↑ N"
+  Wind.blowing(70.0, 9.0)  => "→ ENE"
+  Wind.blowing(180.0, 9.0) => "↓ S"
+  Wind.blowing(230.0, 9.0) => "↙ SW"
+  Wind.blowing(355.0, 9.0) => "↑ N"
+}
+
+fn radio_status(chase: Chase) {
+  left = chase.radio.calls_left()
+  ui.label("CALLS {"● ".repeat(left)}{"○ ".repeat(radio.call_allowance - left)}", style: heading)
+  if chase.balloon.stage is not :drifting {
+    ui.label("No more changes")
+  } else if chase.radio.pending(chase.now) is some(call) {
+    wait = game_time.format(call.made_at + radio.delay - chase.now)
+    ui.label("To {weather.height(call.level)} m in {wait}", style: Style { color: palette.van })
+  } else {
+    ui.label("Each takes {game_time.format(radio.delay)}")
+  }
+}

@@ -1,0 +1,49 @@
+// What the crew has been told about the winds.
+import arrays
+import ./game_time { Ticks, ticks_per_minute }
+import ./weather { Level, Weather, level_count }
+import ./wind { Wind }
+
+// She reports the wind at her own height, and the weather office reports every height.
+const pilot_interval = 2 * ticks_per_minute
+const office_interval = 8 * ticks_per_minute
+
+pub data Report { wind: Wind, made_at: Ticks }
+
+// The latest report for each level.
+pub type Reports { pub readonly latest: [Report; level_count] }
+
+// Each report is a wind that really blew at its level, at a time that has already come.
+pub spec fn Reports.are_history(self, weather: Weather, now: Ticks) -> Bool {
+  every level in 0..level_count {
+    @latest[level].made_at <= now
+      and @latest[level].wind == weather.wind_at(level, @latest[level].made_at)
+  }
+}
+
+pub fn Reports.at_launch(weather: Weather) -> Reports {
+  claim result.are_history(weather, 0)
+
+  Reports { latest: arrays.filled_by(level => measure(weather, level, 0)) }
+}
+
+fn measure(weather: Weather, level: Level, now: Ticks) -> Report {
+  Report { wind: weather.wind_at(level, now), made_at: now }
+}
+
+// Takes the reports that are due. She also gives one as soon as she gets to a new level.
+pub fn Reports.listen(
+  edit self,
+  weather: Weather,
+  now: Ticks,
+  her_level: Level,
+  is_new_level: Bool,
+) {
+  claim if (old self).are_history(weather, now) { @are_history(weather, now) }
+
+  if now % office_interval == 0 {
+    @latest = arrays.filled_by(level => measure(weather, level, now))
+  } else if is_new_level or now % pilot_interval == 0 {
+    @latest[her_level] = measure(weather, her_level, now)
+  }
+}
