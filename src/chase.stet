@@ -1,6 +1,7 @@
 // One chase, from start to finish. It knows nothing about the screen or the real clock.
 import ./balloon { Balloon, Stage, fuel_time }
 import ./country { Country, Gate }
+import ./forecast { Forecast, Knowledge }
 import ./game_time { Ticks }
 import ./grid { Direction }
 import ./radio { Call, Radio, Refusal, Request }
@@ -110,4 +111,20 @@ fn Chase.news_since(self, stage: Stage, level: Level) -> News? {
 // The gate of her field, once she has picked one.
 pub fn Chase.meeting_gate(self) -> Gate? {
   if @balloon.stage is :drifting { none } else { @country.fields[@balloon.choice.field].gate }
+}
+
+// There's nothing to forecast once she has picked a field.
+pub fn Chase.forecast(self) -> Forecast? {
+  if @balloon.stage is not :drifting { return none }
+  known = Knowledge { now: @now, position: @balloon.at, radio: @radio, reports: @reports }
+  forecast.make(@country.fields, known)
+}
+
+// Whatever the real winds are, or are going to be, the same reports give the same forecast.
+pub proof fn forecast_uses_only_reports(a: Chase, b: Chase) {
+  require a.reports == b.reports and a.radio == b.radio and a.now == b.now
+  require a.country == b.country and a.balloon.at == b.balloon.at
+  require a.balloon.stage == b.balloon.stage
+
+  claim a.forecast() == b.forecast()
 }

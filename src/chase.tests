@@ -47,3 +47,20 @@ test "she reports her own level every two minutes and on arrival, and the office
   for _ in 60..100 { chase.tick() }
   expect chase.reports.latest.all(report => report.made_at == 96)
 }
+
+test "a wind that nobody has reported yet doesn't change the forecast" (map_number: u32) {
+  var real = chase_on(map_number)
+  var other = copy real
+  for spell in 1..other.weather.spells.size { other.weather.spells[spell].reverse() }
+
+  // The two agree until the first spell ends.
+  for _ in 0..3 * ticks_per_minute {
+    real.tick()
+    other.tick()
+  }
+
+  expect real.forecast() == other.forecast()
+  real.tick()
+  other.tick()
+  expect real.balloon != other.balloon
+}

@@ -3,6 +3,7 @@ import extra/term_ui as ui
 import extra/tui { Run, Style }
 import ./balloon { fuel_time }
 import ./chase { Chase }
+import ./forecast { Forecast }
 import ./game_time { ticks_per_minute }
 import ./map_view
 import ./palette
@@ -13,9 +14,13 @@ import ./wind { Wind }
 const heading = Style { bold: true }
 const gauge_width = 10
 
-pub fn show(chase: Chase) {
+pub fn show(chase: Chase, forecast: Forecast?) {
   ui.column(gap: 1, () => {
-    ui.column(() => fuel_gauge(chase))
+    ui.column(() => {
+      fuel_gauge(chase)
+      ui.label(outlook(chase, forecast))
+    })
+
     ui.column(() => wind_table(chase))
     ui.column(() => radio_status(chase))
     ui.column(() => map_view.show_legend())
@@ -43,6 +48,12 @@ fn fuel_gauge(chase: Chase) {
       bold: true,
     })
   }
+}
+
+fn outlook(chase: Chase, forecast: Forecast?) -> Text {
+  if chase.balloon.stage is not :drifting { return "Drive to her gate" }
+  expected = forecast else return "No forecast"
+  "Lands in ~{(expected.touchdown - chase.now).ceil_div(ticks_per_minute)} min"
 }
 
 fn wind_table(chase: Chase) {

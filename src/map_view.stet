@@ -2,7 +2,8 @@
 import extra/term_ui as ui
 import extra/tui { Frame, Run, Style }
 import ./chase { Chase }
-import ./country { Country, Cover, Gate }
+import ./country { Country, Cover, Field, Gate }
+import ./forecast { Forecast }
 import ./grid { Area, Direction, Point, Tile, whole_map }
 import ./palette
 import ./van { Van }
@@ -113,8 +114,43 @@ fn draw_chosen_field(edit frame: Frame, area: Area, gate: Gate) {
   paint(edit frame, gate.inside, look(gate_text(gate), palette.black, palette.white))
 }
 
-pub fn draw_chase(edit frame: Frame, chase: Chase) {
+// Marks the tiles under a flight, but leaves the roads and gates plain to see.
+fn draw_flight(edit frame: Frame, country: Country, track: [Point], mark: Str, color: tui.Color) {
+  gates = country.fields.filter_map(field => field.gate?.inside)
+  for tile in Set.of(track.map(point => point.tile())) {
+    if country.is_road(tile) or gates.has(tile) { continue }
+    paint(edit frame, tile, look(mark, color, ground_look(country, tile).style.background))
+  }
+}
+
+fn shade(percent: Int) -> Look {
+  text = if percent >= 40 { "▓▓" } else if percent >= 15 { "▒▒" } else { "░░" }
+  look(text, palette.forecast, palette.grass)
+}
+
+fn draw_chance(edit frame: Frame, field: Field, percent: Int) {
+  area = field.area
+  gate = field.gate else panic("she only lands where there's a gate")
+  for tile in area.tiles() {
+    if tile != gate.inside { paint(edit frame, tile, shade(percent)) }
+  }
+
+  if percent >= 15 {
+    row = if gate.inside.y == area.top { area.top + 1 } else { area.top }
+    style = Style { color: palette.white, background: palette.forecast, bold: true }
+    frame.put(area.left * tile_width, row, "{percent}%", style)
+  }
+}
+
+pub fn draw_chase(edit frame: Frame, chase: Chase, forecast: Forecast?) {
   draw_country(edit frame, chase.country)
+  if forecast is some(expected) {
+    draw_flight(edit frame, chase.country, expected.track, "∙∙", palette.white)
+    for chance in expected.chances {
+      draw_chance(edit frame, chase.country.fields[chance.field], chance.percent)
+    }
+  }
+
   if chase.meeting_gate() is some(gate) {
     draw_chosen_field(edit frame, chase.country.fields[chase.balloon.choice.field].area, gate)
   }
@@ -125,6 +161,7 @@ pub fn draw_chase(edit frame: Frame, chase: Chase) {
 
 pub fn show_legend() {
   legend_row(balloon_look, "balloon", look("■■", palette.black, palette.van), "van")
+  legend_row(shade(20), "forecast", look("∙∙", palette.white, palette.grass), "course")
   legend_row(cover_look(:grass), "clear", look("#▸", palette.black, palette.grass), "gate")
   legend_row(cover_look(:crops), "crops", cover_look(:sheep), "sheep")
   legend_row(cover_look(:wood), "wood", cover_look(:marsh), "marsh")

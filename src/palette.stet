@@ -19,3 +19,4 @@ pub const van = Color.numbered(226)
 pub const balloon = Color.numbered(160)
 pub const chosen_field = Color.numbered(217)
 pub const warning = Color.numbered(203)
+pub const forecast = Color.numbered(129)

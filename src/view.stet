@@ -13,10 +13,10 @@ const beat = 125ms
 
 // This runs again after every key or timer, so it changes the state only inside a handler.
 pub fn show(edit app: App) {
-  if ui.every("tick", beat) { app.chase.tick() }
+  if ui.every("tick", beat) { app.tick() }
   handle_driving_keys(edit app)
-  if ui.is_pressed(:char('c')) { app.chase.call(:climb) }
-  if ui.is_pressed(:char('d')) { app.chase.call(:descend) }
+  if ui.is_pressed(:char('c')) { app.call(:climb) }
+  if ui.is_pressed(:char('d')) { app.call(:descend) }
   if ui.is_pressed(:char('q')) { ui.quit() }
 
   ui.label(
@@ -26,9 +26,9 @@ pub fn show(edit app: App) {
   ui.row(height: :fixed(grid.rows), gap: 1, () => {
     ui.canvas(
       width: :fixed(map_view.width),
-      (edit frame) => map_view.draw_chase(edit frame, app.chase),
+      (edit frame) => map_view.draw_chase(edit frame, app.chase, app.forecast),
     )
-    instruments.show(app.chase)
+    instruments.show(app.chase, app.forecast)
   })
 
   ui.label("Pilot: {chatter.latest(app.chase)}")
@@ -45,9 +45,9 @@ table steering_keys(direction: Direction) -> [Key; 2] {
 fn handle_driving_keys(edit app: App) {
   for direction in Direction.all {
     for key in steering_keys(direction) {
-      if ui.is_pressed(key) { app.chase.steer(direction) }
+      if ui.is_pressed(key) { app.steer(direction) }
     }
   }
 
-  if ui.is_pressed(:char(' ')) { app.chase.brake() }
+  if ui.is_pressed(:char(' ')) { app.brake() }
 }

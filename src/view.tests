@@ -79,3 +79,13 @@ test "the panel states the delay, and counts down the fuel and a call" {
   game.wait(18)
   expect game.screen().contains("► 300m")
 }
+
+test "the forecast is shaded, and moves as soon as a call is made" {
+  var game = Game.new(7)
+  before = game.app.forecast
+  expect game.screen().contains("░") and game.screen().contains("%")
+  game.press("c")
+  expect game.app.forecast != before and game.app.forecast == game.app.chase.forecast()
+  game.wait(30)
+  expect game.app.forecast == game.app.chase.forecast()
+}

@@ -1,0 +1,68 @@
+// The landing forecast. It flies a fan of imaginary balloons on the reported winds, each with its
+// own guess at how those are wrong, and counts where they come down.
+//
+// Nothing that it's given holds the real weather. That's why it takes her position and not the
+// Balloon, whose field in view was chosen by a wind that may not have been reported.
+import ./balloon { Balloon }
+import ./country { Field }
+import ./game_time { Ticks, ticks_per_minute }
+import ./grid { Point }
+import ./radio { Radio }
+import ./reports { Reports }
+import ./wind { Wind }
+
+// What the crew knows.
+pub data Knowledge { now: Ticks, position: Point, radio: Radio, reports: Reports }
+
+pub data Chance { field: Size, percent: Int }
+
+pub data Forecast {
+  // The fields that she may land in, the likeliest first.
+  chances: List<Chance>,
+  // Where she goes if the reports are exactly right, up to her touchdown.
+  track: List<Point>,
+  touchdown: Ticks,
+}
+
+// How wrong one balloon takes the reports to be. `turn` is in standard deviations, and `pace`
+// multiplies the speed.
+data Guess { turn: F64, pace: F64 }
+
+// These turns cut a bell curve into equally likely parts. The first guess trusts the reports.
+const turns: List<F64> = [0.0, -0.28, 0.28, -0.59, 0.59, -0.97, 0.97, -1.59, 1.59]
+const paces: List<F64> = [1.0, 0.92, 1.08]
+const guesses = turns.flat_map(turn => paces.map(pace => Guess { turn, pace }))
+
+data Trial { field: Size, track: List<Point> }
+
+// Returns none if no guess leaves her a field to land in.
+pub fn make(fields: [Field], known: Knowledge) -> Forecast? {
+  trials = guesses.filter_map(guess => fly_trial(fields, known, guess))
+  best_guess = try trials.first()
+  var counts = Map<Size, Int>()
+  for trial in trials { counts.increment(trial.field) }
+  var chances = counts.map((field, count) => Chance { field, percent: 100 * count / trials.size })
+  chances.sort_by(chance => -chance.percent)
+  Forecast { chances, track: best_guess.track, touchdown: known.now + best_guess.track.size }
+}
+
+fn fly_trial(fields: [Field], known: Knowledge, guess: Guess) -> Trial? {
+  var time = known.now, track = List<Point>()
+  var balloon = try Balloon.aloft(fields, known.position, guessed_wind(known, guess, time))
+  while balloon.stage is not :down(_) {
+    balloon.fly(fields, guessed_wind(known, guess, time), time + 1)
+    track.push(balloon.at)
+    time += 1
+  }
+
+  Trial { field: balloon.choice.field, track }
+}
+
+fn guessed_wind(known: Knowledge, guess: Guess, time: Ticks) -> Wind {
+  report = known.reports.latest[known.radio.level_at(time)]
+  turn = guess.turn * doubt(time - report.made_at)
+  Wind.blowing(report.wind.bearing() + turn, report.wind.kmh() * guess.pace)
+}
+
+// How many degrees a report of this age is typically out by.
+fn doubt(age: Int) -> F64 { 5.0 * (F64(age) / F64(ticks_per_minute)).sqrt() }
