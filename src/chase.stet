@@ -33,6 +33,7 @@ pub type Chase {
 }
   // No report gives away a wind that's still to come.
   claim @reports.are_history(@weather, @now)
+  claim if @balloon.stage is :down(touchdown) { touchdown <= @now }
   // She only ever makes for the nearest clear field downwind that has a gate.
   claim @balloon.obeys_pilot(@country.fields)
   // She never comes down among crops, sheep, trees or reeds, or where the van can't get in.
@@ -85,11 +86,23 @@ pub fn Chase.tick(edit self) {
 
   claim @radio == old @radio
 
+  // The clock runs until they meet, and her touchdown is on that clock.
+  claim if (old self).has_met() { self == old self } else { @now == old @now + 1 }
+  claim if @balloon.stage is :down(touchdown) {
+    if old @balloon.stage is :down(before) { touchdown == before } else { touchdown == @now }
+  }
+
+  // The van only moves by driving.
+  claim @van.at == old @van.at
+    or (old @van.delay <= 1 and van.is_road_step(@country, old @van.at, @van.at))
+
+  if @has_met() { return }
   (stage, level) = (@balloon.stage, @radio.level_at(@now))
   wind = @weather.wind_at(level, @now)
   @now += 1
   @balloon.fly(@country.fields, wind, @now)
   @van.tick(@country)
+  if @is_van_at_gate() { @van.stop() }
   if @balloon.stage is :drifting {
     her_level = @radio.level_at(@now)
     @reports.listen(@weather, @now, her_level, is_new_level: her_level != level)
@@ -111,6 +124,23 @@ fn Chase.news_since(self, stage: Stage, level: Level) -> News? {
 // The gate of her field, once she has picked one.
 pub fn Chase.meeting_gate(self) -> Gate? {
   if @balloon.stage is :drifting { none } else { @country.fields[@balloon.choice.field].gate }
+}
+
+pub fn Chase.is_van_at_gate(self) -> Bool { @meeting_gate()?.lane == some(@van.at) }
+
+// The chase is over once she's down and the van is at her gate, whichever comes last.
+pub fn Chase.has_met(self) -> Bool {
+  claim result
+    == (@balloon.stage is :down(_)
+      and @country.fields[@balloon.choice.field].gate is some(gate)
+      and gate.lane == @van.at)
+
+  @balloon.stage is :down(_) and @is_van_at_gate()
+}
+
+// How long she has stood in her field.
+pub fn Chase.wait(self) -> Ticks {
+  if @balloon.stage is :down(touchdown) { @now - touchdown } else { 0 }
 }
 
 // There's nothing to forecast once she has picked a field.

@@ -1,4 +1,7 @@
 import ./game_time { ticks_per_minute }
+import ./grid { Tile }
+import ./sketches
+import ./wind { Wind }
 
 fn chase_on(map_number: u32) -> Chase { Chase.new(Setting.new(map_number)) }
 
@@ -63,4 +66,45 @@ test "a wind that nobody has reported yet doesn't change the forecast" (map_numb
   real.tick()
   other.tick()
   expect real.balloon != other.balloon
+}
+
+// A straight lane along the top, with her only field beside its ninth tile.
+fn chase_along_one_lane() -> Chase {
+  var country = sketches.roads("++++++++++++")
+  country.add_field(sketches.plot(8, 1))
+  wind = Wind { east: 50, south: 0 }
+  balloon = Balloon.aloft(country.fields, Tile { x: 0, y: 1 }.middle(), wind) else panic("no field")
+  weather = Weather { spells: [[wind; 4]] }
+  Chase.new(Setting { country, weather, balloon, van_start: Tile { x: 0, y: 0 } })
+}
+
+fn Chase.run_until(edit self, time: Ticks) {
+  for _ in @now..time { @tick() }
+}
+
+test "her wait runs from touchdown until the van reaches the gate, and then stops" {
+  var chase = chase_along_one_lane()
+  chase.run_until(200)
+  expect chase.balloon.stage == :down(161) and chase.wait() == 39 and not chase.has_met()
+  chase.steer(:east)
+  chase.run_until(400)
+  expect chase.has_met() and chase.now == 201 + 7 * 6 and chase.wait() == 82
+}
+
+test "a van that's parked at the gate means no wait, but only once she's down" {
+  var chase = chase_along_one_lane()
+  chase.steer(:east)
+  chase.run_until(45)
+  chase.brake()
+  chase.run_until(160)
+  expect chase.is_van_at_gate() and not chase.has_met()
+  chase.tick()
+  expect chase.has_met() and chase.wait() == 0
+}
+
+test "passing the gate before she has picked the field counts for nothing" {
+  var chase = chase_along_one_lane()
+  chase.steer(:east)
+  chase.run_until(200)
+  expect chase.van.at.x == 11 and not chase.has_met()
 }

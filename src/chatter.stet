@@ -5,6 +5,14 @@ import ./radio { Refusal }
 import ./weather
 
 pub fn latest(chase: Chase) -> Text {
+  if chase.has_met() {
+    return greeting(chase.wait().ceil_div(game_time.ticks_per_minute))
+  }
+
+  if chase.is_van_at_gate() {
+    return "I can see you at the gate. Stay there, I'm coming in!"
+  }
+
   match chase.news {
     :launched => "I'm low on fuel already. Be at the gate when I land, won't you?"
     :agreed(call) =>
@@ -23,4 +31,12 @@ table excuse(refusal: Refusal) -> Str {
   :too_high        => "I can't go any higher."
   :too_low         => "Any lower and I'll be in the trees."
   :too_late        => "Too late for that. I'm thinking about the landing."
+}
+
+table greeting(minutes_waited: Int) -> Str {
+  0      => "Gate open and kettle on before I touched the grass. Perfect!"
+  1..=2  => "There you are! I'd barely climbed out of the basket."
+  3..=5  => "I've packed the envelope myself. You can do the lifting."
+  6..=11 => "I've met the farmer, his dog and both of his brothers."
+  else   => "I was about to apply for planning permission."
 }

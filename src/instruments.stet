@@ -43,7 +43,7 @@ fn fuel_gauge(chase: Chase) {
       )
     }
     :landing => ui.label("LANDING", style: Style { color: palette.van, bold: true })
-    :down(since) => ui.label("SHE'S WAITING {game_time.format(chase.now - since)}", style: Style {
+    :down(_) => ui.label("SHE'S WAITING {game_time.format(chase.wait())}", style: Style {
       color: palette.warning,
       bold: true,
     })
@@ -51,6 +51,7 @@ fn fuel_gauge(chase: Chase) {
 }
 
 fn outlook(chase: Chase, forecast: Forecast?) -> Text {
+  if chase.is_van_at_gate() { return "You're at her gate" }
   if chase.balloon.stage is not :drifting { return "Drive to her gate" }
   expected = forecast else return "No forecast"
   "Lands in ~{(expected.touchdown - chase.now).ceil_div(ticks_per_minute)} min"

@@ -44,7 +44,7 @@ pub fn Van.stop(edit self) {
 
 pub fn Van.tick(edit self, country: Country) {
   // It keeps to the road, and never jumps.
-  claim @at == old @at or (are_neighbors(old @at, @at) and country.ground(@at) is :lane | :ford)
+  claim @at == old @at or is_road_step(country, old @at, @at)
 
   // Nothing gets it across a tile any sooner.
   claim if old @delay > 1 { @at == old @at and @delay == old @delay - 1 }
@@ -61,7 +61,9 @@ pub fn Van.tick(edit self, country: Country) {
   @delay = crossing_time(country, @at)
 }
 
-spec fn are_neighbors(a: Tile, b: Tile) -> Bool { (a.x - b.x).abs() + (a.y - b.y).abs() == 1 }
+pub spec fn is_road_step(country: Country, from: Tile, to: Tile) -> Bool {
+  (from.x - to.x).abs() + (from.y - to.y).abs() == 1 and country.ground(to) is :lane | :ford
+}
 
 // The turn that was asked for, or else straight on, or else round the bend. Returns none at a dead
 // end, or at a T-junction where the player hasn't chosen.

@@ -1,0 +1,29 @@
+// What a chase is worth.
+import ./game_time { Ticks, ticks_per_minute }
+
+const full_marks = 100
+pub const points_per_minute = 8
+
+// Part of a point is rounded against the crew, so that full marks mean no wait at all.
+pub fn points(wait: Ticks) -> Int {
+  claim 0 <= result <= 100
+  claim (result == 100) == (wait == 0)
+  claim if wait % ticks_per_minute == 0 { result == max(100 - 8 * (wait / ticks_per_minute), 0) }
+
+  max(full_marks - (wait * points_per_minute).ceil_div(ticks_per_minute), 0)
+}
+
+pub proof fn a_longer_wait_never_scores_more(shorter: Ticks, longer: Ticks) {
+  require shorter <= longer
+
+  claim points(longer) <= points(shorter)
+}
+
+test points {
+  0       => 100
+  1       => 99
+  12      => 92
+  148     => 1
+  150     => 0
+  1000000 => 0
+}
