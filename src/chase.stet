@@ -3,7 +3,7 @@ import ./balloon { Balloon, Stage, fuel_time }
 import ./country { Country, Gate }
 import ./forecast { Forecast, Knowledge }
 import ./game_time { Ticks }
-import ./grid { Direction }
+import ./grid { Direction, Point, Tile }
 import ./radio { Call, Radio, Refusal, Request }
 import ./reports { Reports }
 import ./setting { Setting }
@@ -30,6 +30,11 @@ pub type Chase {
   pub readonly radio: Radio = Radio.new(),
   pub readonly reports: Reports,
   pub readonly news: News = :launched,
+  // Where the balloon has been at each tick of its flight, and each tile that the van has been on.
+  pub readonly flight: List<Point>,
+  pub readonly drive: List<Tile>,
+  // When the van got to the tile that it's on.
+  pub readonly van_arrived_at: Ticks = 0,
 }
   // No report gives away a wind that's still to come.
   claim @reports.are_history(@weather, @now)
@@ -49,7 +54,15 @@ pub fn Chase.new(take setting: Setting) -> Chase {
 
   Setting { country, weather, balloon, van_start } = take setting
   reports = Reports.at_launch(weather)
-  Chase { country, weather, balloon, reports, van: Van.new(van_start, :east) }
+  Chase {
+    flight: [balloon.at],
+    drive: [van_start],
+    country,
+    weather,
+    balloon,
+    reports,
+    van: Van.new(van_start, :east),
+  }
 }
 
 pub fn Chase.steer(edit self, direction: Direction) { @van.steer(@country, direction) }
@@ -106,6 +119,12 @@ pub fn Chase.tick(edit self) {
   if @balloon.stage is :drifting {
     her_level = @radio.level_at(@now)
     @reports.listen(@weather, @now, her_level, is_new_level: her_level != level)
+  }
+
+  if stage is not :down(_) { @flight.push(@balloon.at) }
+  if @drive.last() != some(@van.at) {
+    @drive.push(@van.at)
+    @van_arrived_at = @now
   }
 
   if @news_since(stage, level) is some(news) { @news = news }

@@ -4,7 +4,7 @@ import extra/tui { Frame, Run, Style }
 import ./chase { Chase }
 import ./country { Country, Cover, Field, Gate }
 import ./forecast { Forecast }
-import ./grid { Area, Direction, Point, Tile, whole_map }
+import ./grid { Direction, Point, Tile, whole_map }
 import ./palette
 import ./van { Van }
 
@@ -106,8 +106,9 @@ fn draw_balloon(edit frame: Frame, at: Point) {
   frame.put(column, at.tile().y, balloon_look.text, balloon_look.style)
 }
 
-fn draw_chosen_field(edit frame: Frame, area: Area, gate: Gate) {
-  for tile in area.tiles() {
+fn draw_meeting_place(edit frame: Frame, chase: Chase) {
+  gate = chase.meeting_gate() else return
+  for tile in chase.country.fields[chase.balloon.choice.field].area.tiles() {
     paint(edit frame, tile, look("╳╳", palette.balloon, palette.chosen_field))
   }
 
@@ -144,6 +145,7 @@ fn draw_chance(edit frame: Frame, field: Field, percent: Int) {
 
 pub fn draw_chase(edit frame: Frame, chase: Chase, forecast: Forecast?) {
   draw_country(edit frame, chase.country)
+  draw_flight(edit frame, chase.country, chase.flight, "• ", palette.flight)
   if forecast is some(expected) {
     draw_flight(edit frame, chase.country, expected.track, "∙∙", palette.white)
     for chance in expected.chances {
@@ -151,12 +153,51 @@ pub fn draw_chase(edit frame: Frame, chase: Chase, forecast: Forecast?) {
     }
   }
 
-  if chase.meeting_gate() is some(gate) {
-    draw_chosen_field(edit frame, chase.country.fields[chase.balloon.choice.field].area, gate)
-  }
-
+  draw_meeting_place(edit frame, chase)
   draw_balloon(edit frame, chase.balloon.at)
   draw_van(edit frame, chase.van)
+}
+
+fn faded_look(country: Country, tile: Tile) -> Look {
+  text = ground_look(country, tile).text
+  match country.ground(tile) {
+    :hedge => look("  ", palette.faded, palette.black)
+    :lane => look("· ", palette.faded, palette.black)
+    :river | :ford => look(text, palette.water, palette.black)
+    :field(_) => look(text, palette.faded, palette.faded_ground)
+  }
+}
+
+// Both tracks, over a map that's faded so that they stand out.
+pub fn draw_result(edit frame: Frame, chase: Chase) {
+  for tile in whole_map.tiles() { paint(edit frame, tile, faded_look(chase.country, tile)) }
+  draw_meeting_place(edit frame, chase)
+  draw_drive(edit frame, chase.drive)
+  for tile in Set.of(chase.flight.map(point => point.tile())) {
+    frame.put(tile.x * tile_width + 1, tile.y, "●", Style {
+      color: palette.flight,
+      background: palette.black,
+    })
+  }
+
+  paint(edit frame, chase.drive[0], look("GO", palette.black, palette.white))
+  draw_balloon(edit frame, chase.balloon.at)
+  draw_van(edit frame, chase.van)
+}
+
+fn draw_drive(edit frame: Frame, drive: [Tile]) {
+  var driven = Map<Tile, List<Direction>>()
+  for step in 1..drive.size {
+    (from, to) = (drive[step - 1], drive[step])
+    for direction in Direction.all.filter(each => from.toward(each) == to) {
+      driven.get_or_insert(from, []).push_unique(direction)
+      driven.get_or_insert(to, []).push_unique(direction.opposite())
+    }
+  }
+
+  for tile, exits in driven {
+    paint(edit frame, tile, look(road_text(exits), palette.van, palette.black))
+  }
 }
 
 pub fn show_legend() {

@@ -20,3 +20,6 @@ pub const balloon = Color.numbered(160)
 pub const chosen_field = Color.numbered(217)
 pub const warning = Color.numbered(203)
 pub const forecast = Color.numbered(129)
+pub const flight = Color.numbered(196)
+pub const faded = Color.numbered(240)
+pub const faded_ground = Color.numbered(235)

@@ -7,6 +7,7 @@ import ./game_time
 import ./grid { Direction }
 import ./instruments
 import ./map_view
+import ./result_view
 
 // How long a tick of the game takes in real time.
 const beat = 125ms
@@ -24,11 +25,17 @@ pub fn show(edit app: App) {
     style: Style { bold: true },
   )
   ui.row(height: :fixed(grid.rows), gap: 1, () => {
-    ui.canvas(
-      width: :fixed(map_view.width),
-      (edit frame) => map_view.draw_chase(edit frame, app.chase, app.forecast),
-    )
-    instruments.show(app.chase, app.forecast)
+    ui.canvas(width: :fixed(map_view.width), (edit frame) => if app.chase.has_met() {
+      map_view.draw_result(edit frame, app.chase)
+    } else {
+      map_view.draw_chase(edit frame, app.chase, app.forecast)
+    })
+
+    if app.chase.has_met() {
+      result_view.show(app.chase)
+    } else {
+      instruments.show(app.chase, app.forecast)
+    }
   })
 
   ui.label("Pilot: {chatter.latest(app.chase)}")

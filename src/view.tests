@@ -1,5 +1,7 @@
 // A Session runs the view with no terminal.
 import ./balloon { fuel_time }
+import ./crew
+import ./score
 
 type Game { app: App, session: ui.Session }
 
@@ -88,4 +90,32 @@ test "the forecast is shaded, and moves as soon as a call is made" {
   expect game.app.forecast != before and game.app.forecast == game.app.chase.forecast()
   game.wait(30)
   expect game.app.forecast == game.app.chase.forecast()
+}
+
+// Drives to her gate by the keys, without setting off until `start`.
+fn Game.play(edit self, start: Int) {
+  @wait(start)
+  while not @app.chase.has_met() {
+    expect @app.chase.now < 2000
+    if @app.chase.van.delay <= 1 and crew.likeliest_gate(@app.chase) is some(target) {
+      @press(if crew.way_to(@app.chase, target) is some(way) { keys_for(way).0 } else { " " })
+    }
+
+    @wait(1)
+  }
+}
+
+test "the result shows both tracks, and scores her wait" {
+  var game = Game.new(7)
+  game.play(start: each(0, 200))
+  chase = game.app.chase
+  :down(touchdown) = chase.balloon.stage else panic("she's down")
+  wait = max(chase.van_arrived_at - touchdown, 0)
+  screen = game.screen()
+  expect screen.contains("SHE WAITED{game_time.format(wait).pad_start(11)}")
+  expect screen.contains(" {score.points(wait)} / 100")
+  expect screen.contains("Landed at{game_time.format(touchdown).pad_start(12)}")
+  expect screen.count("●") > 10 and screen.count("━") > 10 and screen.contains("GO")
+  game.wait(20)
+  expect game.screen() == screen
 }
