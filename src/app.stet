@@ -5,11 +5,17 @@ import ./grid { Direction }
 import ./radio { Request }
 import ./setting { Setting }
 
+// In `ready` the player can study the map, and the clock starts with their first order.
+pub type Mode = ready | running | paused
+
 pub type App {
   pub readonly map_number: u32,
   pub readonly chase: Chase,
   // The chase's forecast. It's kept here because the view runs several times for each tick.
   pub readonly forecast: Forecast?,
+  pub readonly mode: Mode = :ready,
+  pub is_fast: Bool = false,
+  pub shows_help: Bool = false,
 }
 
 pub fn App.new(map_number: u32) -> App {
@@ -17,11 +23,30 @@ pub fn App.new(map_number: u32) -> App {
   App { map_number, forecast: chase.forecast(), chase }
 }
 
-pub fn App.steer(edit self, direction: Direction) { @chase.steer(direction) }
+// The number is short enough to pass on.
+pub fn random_map_number() -> u32 { u32(Random.below(100_000)) }
 
-pub fn App.brake(edit self) { @chase.brake() }
+pub fn App.is_clock_running(self) -> Bool {
+  @mode is :running and not @shows_help and not @chase.has_met()
+}
+
+pub fn App.toggle_pause(edit self) {
+  @mode = if @mode is :running { :paused } else { :running }
+}
+
+// Any order starts the clock, if it was stopped.
+pub fn App.steer(edit self, direction: Direction) {
+  @mode = :running
+  @chase.steer(direction)
+}
+
+pub fn App.brake(edit self) {
+  @mode = :running
+  @chase.brake()
+}
 
 pub fn App.call(edit self, request: Request) {
+  @mode = :running
   @chase.call(request)
   @forecast = @chase.forecast()
 }

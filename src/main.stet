@@ -6,7 +6,7 @@ import io
 import screen_io { ScreenIo }
 import terminal
 import extra/term_ui as ui
-import ./app { App }
+import ./app { App, random_map_number }
 import ./view
 
 // Race a van along country lanes to meet a hot-air balloon.
@@ -16,16 +16,14 @@ data Options {
 
 Options is cli.Cli { map as "-m --map NUMBER" }
 
-// A random map has a number that's short enough to pass on.
-const random_maps = 100_000
-
 // How long the program has to finish after a signal such as SIGTERM.
 const time_to_stop = 5s
 
 // Takes over the terminal, runs the view until it ends, and then puts the terminal back.
 fn run_on_screen(edit app: App) -> ui.Ending {
   (ending, received) = terminal.full_screen(time_to_stop, screen => with ScreenIo = screen.io() {
-    ui.run(edit app, (edit draft, edit provider) => with ui.View = edit provider {
+    options = ui.Options { uses_mouse: false }
+    ui.run(edit app, options, (edit draft, edit provider) => with ui.View = edit provider {
       view.show(edit draft)
     })
   })
@@ -37,7 +35,8 @@ fn run_on_screen(edit app: App) -> ui.Ending {
 
 fn main() -> u8 {
   options = cli.read<Options>("balloon-chase") catch e { return cli.report(e) }
-  var app = App.new(options.map else u32(Random.below(random_maps)))
+  var app = App.new(options.map else random_map_number())
+  app.shows_help = true
   ending = run_on_screen(edit app) catch e {
     return io.report(1, "balloon-chase: can't use the terminal: {e}")
   }

@@ -1,45 +1,112 @@
 // What the screen shows, and what each key does.
 import extra/term_ui as ui
-import extra/tui { Key, Style }
-import ./app { App }
+import extra/tui { Key, Run, Style }
+import ./app { App, random_map_number }
 import ./chatter
 import ./game_time
 import ./grid { Direction }
+import ./help_view
 import ./instruments
 import ./map_view
+import ./palette
 import ./result_view
+
+const screen_width = 80
+const screen_height = 24
 
 // How long a tick of the game takes in real time.
 const beat = 125ms
+const fast_beat = 25ms
 
 // This runs again after every key or timer, so it changes the state only inside a handler.
 pub fn show(edit app: App) {
-  if ui.every("tick", beat) { app.tick() }
-  handle_driving_keys(edit app)
-  if ui.is_pressed(:char('c')) { app.call(:climb) }
-  if ui.is_pressed(:char('d')) { app.call(:descend) }
-  if ui.is_pressed(:char('q')) { ui.quit() }
-
-  ui.label(
-    "BALLOON CHASE CREW  map {app.map_number}  {game_time.format(app.chase.now)}",
-    style: Style { bold: true },
-  )
-  ui.row(height: :fixed(grid.rows), gap: 1, () => {
-    ui.canvas(width: :fixed(map_view.width), (edit frame) => if app.chase.has_met() {
-      map_view.draw_result(edit frame, app.chase)
+  ui.with_size((columns, rows) => {
+    if columns < screen_width or rows < screen_height {
+      // The clock waits too, since the player can't see to drive.
+      ui.text(
+        "This game needs {screen_width} columns and {screen_height} rows. Enlarge the window, or press q to quit."
+      )
+      if ui.is_pressed(:char('q')) { ui.quit() }
     } else {
-      map_view.draw_chase(edit frame, app.chase, app.forecast)
-    })
-
-    if app.chase.has_met() {
-      result_view.show(app.chase)
-    } else {
-      instruments.show(app.chase, app.forecast)
+      margin = ((columns - screen_width) / 2, (rows - screen_height) / 2)
+      ui.column(padding: margin, () => show_game(edit app))
     }
   })
+}
 
-  ui.label("Pilot: {chatter.latest(app.chase)}")
-  ui.label("arrows drive  space stop  c climb  d descend  q quit")
+fn show_game(edit app: App) {
+  if app.is_clock_running() and ui.every("tick", if app.is_fast { fast_beat } else { beat }) {
+    app.tick()
+  }
+
+  title_bar(app)
+  ui.row(height: :fixed(grid.rows), gap: 1, () => map_and_panel(app))
+  ui.styled_text(
+    [
+      Run { text: "Pilot: ", style: Style { color: palette.warning, bold: true } },
+      Run { text: chatter.latest(app.chase) },
+    ],
+    wraps: false,
+  )
+  ui.label(key_hints(app), style: Style { dim: true })
+
+  handle_keys(edit app)
+  if app.shows_help { help_dialog(edit app) }
+}
+
+fn title_bar(app: App) {
+  title = " BALLOON CHASE CREW  map {app.map_number}"
+  clock = "{status(app)}  {game_time.format(app.chase.now)} "
+  ui.label(title + clock.pad_start(screen_width - title.size), style: Style {
+    bold: true,
+    reverse: true,
+  })
+}
+
+fn status(app: App) -> Str {
+  if app.chase.has_met() { return "FINISHED" }
+  match app.mode {
+    :ready => "Drive off when you're ready"
+    :paused => "PAUSED"
+    :running => if app.is_fast { "FAST" } else { "" }
+  }
+}
+
+fn map_and_panel(app: App) {
+  map_width = ui.Length.fixed(map_view.width)
+  if app.chase.has_met() {
+    ui.canvas(width: map_width, (edit frame) => map_view.draw_result(edit frame, app.chase))
+    result_view.show(app.chase)
+  } else {
+    ui.canvas(
+      width: map_width,
+      (edit frame) => map_view.draw_chase(edit frame, app.chase, app.forecast),
+    )
+    instruments.show(app.chase, app.forecast)
+  }
+}
+
+fn key_hints(app: App) -> Str {
+  if app.is_clock_running() {
+    "arrows drive  space stop  c climb  d descend  p pause  f fast  ? help  q quit"
+  } else if app.chase.has_met() {
+    "n new map  r retry this map  ? help  q quit"
+  } else {
+    "arrows drive  c climb  d descend  p go  n new map  r retry  ? help  q quit"
+  }
+}
+
+fn handle_keys(edit app: App) {
+  if not app.chase.has_met() { handle_chase_keys(edit app) }
+
+  // A stray key mustn't throw away a chase that's under way.
+  if not app.is_clock_running() {
+    if ui.is_pressed(:char('n')) { app = App.new(random_map_number()) }
+    if ui.is_pressed(:char('r')) { app = App.new(app.map_number) }
+  }
+
+  if ui.is_pressed(:char('?')) { app.shows_help = true }
+  if ui.is_pressed(:char('q')) { ui.quit() }
 }
 
 table steering_keys(direction: Direction) -> [Key; 2] {
@@ -49,7 +116,7 @@ table steering_keys(direction: Direction) -> [Key; 2] {
   :west  => [:left, :char('h')]
 }
 
-fn handle_driving_keys(edit app: App) {
+fn handle_chase_keys(edit app: App) {
   for direction in Direction.all {
     for key in steering_keys(direction) {
       if ui.is_pressed(key) { app.steer(direction) }
@@ -57,4 +124,19 @@ fn handle_driving_keys(edit app: App) {
   }
 
   if ui.is_pressed(:char(' ')) { app.brake() }
+  if ui.is_pressed(:char('c')) { app.call(:climb) }
+  if ui.is_pressed(:char('d')) { app.call(:descend) }
+  if ui.is_pressed(:char('p')) { app.toggle_pause() }
+  if ui.is_pressed(:char('f')) { app.is_fast = not app.is_fast }
+}
+
+fn help_dialog(edit app: App) {
+  ui.dialog("help", "Balloon Chase Crew", width: :fixed(78), gap: 1, () => {
+    help_view.show()
+    for key in [Key.enter, :escape, :char(' '), :char('?')] {
+      if ui.is_pressed(key) { app.shows_help = false }
+    }
+
+    if ui.is_pressed(:char('q')) { ui.quit() }
+  })
 }

@@ -56,6 +56,7 @@ test "an arrow or a letter drives the van, and Space stops it" {
 test "her field is marked once she has picked it" {
   var game = Game.new(7)
   expect game.screen().contains("()") and not game.screen().contains("╳")
+  game.press(" ")
   game.wait(fuel_time)
   expect game.screen().contains("╳")
 }
@@ -94,6 +95,7 @@ test "the forecast is shaded, and moves as soon as a call is made" {
 
 // Drives to her gate by the keys, without setting off until `start`.
 fn Game.play(edit self, start: Int) {
+  @press(" ")
   @wait(start)
   while not @app.chase.has_met() {
     expect @app.chase.now < 2000
@@ -118,4 +120,72 @@ test "the result shows both tracks, and scores her wait" {
   expect screen.count("●") > 10 and screen.count("━") > 10 and screen.contains("GO")
   game.wait(20)
   expect game.screen() == screen
+}
+
+test "the clock waits for the first order, and stops for a pause or the help" {
+  var game = Game.new(7)
+  game.wait(5)
+  expect game.app.chase.now == 0 and game.screen().contains("when you're ready")
+  game.press(" ")
+  game.wait(5)
+  (stop, shown, resume) = each(("p", "PAUSED", "p"), ("?", "You have 3 calls", "\r"))
+  game.press(stop)
+  game.wait(5)
+  expect game.app.chase.now == 5 and game.screen().contains(shown)
+  game.press(resume)
+  game.wait(5)
+  expect game.app.chase.now == 10
+}
+
+test "a key that's pressed over the help doesn't spend a call" {
+  var game = Game.new(7)
+  game.press("?c")
+  expect game.app.chase.radio.calls_left() == 3
+}
+
+test "fast-forward runs five times as fast" {
+  var game = Game.new(7)
+  game.press("f ")
+  for _ in 0..10 {
+    game.session.advance(beat / 5)
+    _ = game.screen()
+  }
+
+  expect game.app.chase.now == 10
+}
+
+test "a chase can be restarted, but not while its clock is running" {
+  var game = Game.new(200_000)
+  game.press("c")
+  game.wait(5)
+  game.press("rn")
+  expect game.app.chase.now == 5
+  game.press("pr")
+  expect game.app == App.new(200_000)
+  game.press("n")
+  expect game.app.map_number != 200_000
+}
+
+test "a window that's too small holds the clock, and a large one is fine" {
+  var game = Game.new(7)
+  game.press(" ")
+  game.session.resize(each((79, 24), (80, 23), (1, 1), (0, 0)))
+  _ = game.screen()
+  game.wait(5)
+  expect game.app.chase.now == 0
+  game.session.resize((201, 61))
+  _ = game.screen()
+  game.wait(5)
+  expect game.app.chase.now == 5 and game.screen().contains("q quit")
+}
+
+test "no keys break the screen or cut its text off" (map_number: u32, choices: List<u8>) {
+  var game = Game.new(map_number)
+  for choice in choices.first_items(30) {
+    events = game.session.active_events().filter(event => event is not :key(:char('q'), _))
+    game.session.send_event(events[choice % events.size])
+    game.wait(choice % 4)
+    expect not game.screen().contains("…")
+    expect game.app.forecast == game.app.chase.forecast()
+  }
 }
