@@ -7,10 +7,10 @@ import ./pilot
 import ./wind { Wind }
 
 // When she gets down to her reserve.
-pub const fuel_time = 22 * ticks_per_minute
+pub const fuel_time = 18 * ticks_per_minute
 
-// How far she goes in a tick on her way down, which is about 11 km/h.
-const approach_step = 60
+// How far she goes in a tick on her way down, which is about 16 km/h.
+const approach_step = 90
 
 // `down` holds the time when she touched down.
 pub type Stage = drifting | landing | down(Ticks)

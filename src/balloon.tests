@@ -22,7 +22,7 @@ test "she drifts until her fuel is low, and then lands in the next field" {
 }
 
 test "she lands early rather than pass the last field" {
-  balloon = after_flying([plot(5, 10), plot(8, 10)], to_the_east, fuel_time / 2)
+  balloon = after_flying([plot(5, 10), plot(8, 10)], to_the_east, 11 * ticks_per_minute)
   expect balloon.stage is :down(_) and balloon.at.tile() == Tile { x: 8, y: 10 }
 }
 

@@ -8,7 +8,7 @@ import ./country { Country }
 import ./grid { Tile, whole_map }
 
 // How many of the stretches that could be closed are. The rest make loops.
-const closed_share = 0.8
+const closed_share = 0.9
 
 // How many of those are only blocked at one point, which leaves a dead end on either side.
 const blocked_share = 0.45
@@ -21,6 +21,10 @@ pub fn lay_network(edit country: Country, edit rng: Rng) {
   close_all_but_largest_network(edit country)
   var candidates = stretches(country)
   rng.shuffle(edit candidates)
+
+  // The balloon flies east or west, so lanes that run that way are closed first, to make the van
+  // zigzag.
+  candidates.sort_by(stretch => stretch[0].x == stretch[stretch.size - 1].x)
   for stretch in candidates {
     has_ford = stretch.any(tile => country.ground(tile) is :ford)
     if has_ford or not rng.chance(closed_share) { continue }

@@ -15,8 +15,8 @@ const screen_width = 80
 const screen_height = 24
 
 // How long a tick of the game takes in real time.
-const beat = 125ms
-const fast_beat = 25ms
+const beat = 140ms
+const fast_beat = beat / 5
 
 // This runs again after every key or timer, so it changes the state only inside a handler.
 pub fn show(edit app: App) {

@@ -75,10 +75,10 @@ test "she answers a call, and says when she has reached the new height" {
 
 test "the panel states the delay, and counts down the fuel and a call" {
   var game = Game.new(7)
-  expect ["22:00", "► 600m", "● ● ●", "Each takes 2:00"].all(text => game.screen().contains(text))
+  expect ["18:00", "► 600m", "● ● ●", "Each takes 2:00"].all(text => game.screen().contains(text))
   game.press("d")
   game.wait(6)
-  expect ["21:30", "► 600m", "● ● ○", "To 300 m in 1:30"].all(text => game.screen().contains(text))
+  expect ["17:30", "► 600m", "● ● ○", "To 300 m in 1:30"].all(text => game.screen().contains(text))
   game.wait(18)
   expect game.screen().contains("► 300m")
 }

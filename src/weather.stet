@@ -16,10 +16,10 @@ pub fn height(level: Level) -> Int { 300 * (level + 1) }
 // The wind turns and freshens with height. These are its usual turn from the prevailing wind, in
 // degrees, and its usual speed in km/h.
 table usual_wind(level: Level) -> (F64, F64) {
-  0    => (-30.0, 7.0)
-  1    => (0.0, 10.0)
-  2    => (22.0, 11.5)
-  else => (42.0, 13.0)
+  0    => (-30.0, 10.0)
+  1    => (0.0, 13.5)
+  2    => (22.0, 15.0)
+  else => (42.0, 17.0)
 }
 
 // The winds hold steady for one spell at a time.
