@@ -2,19 +2,23 @@
 import random { Rng }
 import ./balloon { Balloon, fuel_time }
 import ./country { Country, Field }
-import ./grid { Point, Tile, columns, rows }
+import ./fairness
+import ./grid { Tile, columns }
 import ./mapmaker
 import ./weather { Weather, launch_level }
 
 pub data Setting { country: Country, weather: Weather, balloon: Balloon, van_start: Tile }
 
-// A map's number decides all of it, so that a chase can be played again or shared.
+// A map's number decides all of it, so that a chase can be played again or shared. It's always
+// possible to be there when she lands.
 pub fn Setting.new(map_number: u32) -> Setting {
   claim result.balloon.obeys_pilot(result.country.fields) and result.balloon.stage is :drifting
 
   var rng = random.new(map_number)
   loop {
-    if draft(edit rng) is some(setting) { return setting }
+    if draft(edit rng) is some(setting) and fairness.winning_calls(setting) is not none {
+      return setting
+    }
   }
 }
 
