@@ -65,7 +65,10 @@ pub fn Chase.new(take setting: Setting) -> Chase {
   }
 }
 
-pub fn Chase.steer(edit self, direction: Direction) { @van.steer(@country, direction) }
+// Once it's at her gate the van stays there, so that a key that's held down can't overshoot it.
+pub fn Chase.steer(edit self, direction: Direction) {
+  if not @is_van_at_gate() { @van.steer(@country, direction) }
+}
 
 pub fn Chase.brake(edit self) { @van.stop() }
 

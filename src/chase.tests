@@ -68,10 +68,10 @@ test "a wind that nobody has reported yet doesn't change the forecast" (map_numb
   expect real.balloon != other.balloon
 }
 
-// A straight lane along the top, with her only field beside its ninth tile.
-fn chase_along_one_lane() -> Chase {
-  var country = sketches.roads("++++++++++++")
-  country.add_field(sketches.plot(8, 1))
+// A straight lane along the top, with her only field beside it.
+fn chase_along_one_lane(field_x: Int = 8) -> Chase {
+  var country = sketches.roads("+".repeat(field_x + 4))
+  country.add_field(sketches.plot(field_x, 1))
   wind = Wind { east: 50, south: 0 }
   balloon = Balloon.aloft(country.fields, Tile { x: 0, y: 1 }.middle(), wind) else panic("no field")
   weather = Weather { spells: [[wind; 4]] }
@@ -107,4 +107,15 @@ test "passing the gate before she has picked the field counts for nothing" {
   chase.steer(:east)
   chase.run_until(200)
   expect chase.van.at.x == 11 and not chase.has_met()
+}
+
+test "the van stops at the gate that she has picked, even with a key held down" {
+  var chase = chase_along_one_lane(field_x: 20)
+  chase.run_until(120)
+  while chase.balloon.stage is not :down(_) {
+    chase.steer(:east)
+    chase.tick()
+  }
+
+  expect chase.has_met() and chase.van_arrived_at < chase.now - 6
 }
