@@ -58,16 +58,17 @@ fn outlook(chase: Chase, forecast: Forecast?) -> Text {
 }
 
 fn wind_table(chase: Chase) {
-  ui.label("WIND   to    km/h age", style: heading)
+  is_drifting = chase.balloon.stage is :drifting
+  ui.label("WIND   to   km/h  age", style: heading)
   for level in reverse 0..level_count {
     report = chase.reports.latest[level]
-    is_hers = chase.balloon.stage is :drifting and chase.radio.level_at(chase.now) == level
+    is_hers = is_drifting and chase.radio.level_at(chase.now) == level
     marker = if is_hers { "►" } else { " " }
     height = marker + "{weather.height(level)}m".pad_start(5)
     speed = report.wind.kmh().to_fixed(0)
-    age = "{(chase.now - report.made_at) / ticks_per_minute}m"
+    age = if is_drifting { game_time.format(chase.now - report.made_at) } else { "-" }
     ui.label(
-      height.pad_end(7) + compass(report.wind).pad_end(6) + speed.pad_start(4) + age.pad_start(4),
+      height.pad_end(7) + compass(report.wind).pad_end(6) + speed.pad_start(3) + age.pad_start(5),
       style: Style { reverse: is_hers },
     )
   }

@@ -87,14 +87,14 @@ fn draw_country(edit frame: Frame, country: Country) {
 
 table van_text(direction: Direction) -> Str {
   :north => "▲▲"
-  :east  => "■►"
+  :east  => "[►"
   :south => "▼▼"
-  :west  => "◄■"
+  :west  => "◄]"
 }
 
 // The van points the way that it will turn, so that the player can see that their key was taken.
 fn draw_van(edit frame: Frame, van: Van) {
-  text = if van.is_moving { van_text(van.next_turn else van.heading) } else { "■■" }
+  text = if van.is_moving { van_text(van.next_turn else van.heading) } else { "[]" }
   paint(edit frame, van.at, look(text, palette.black, palette.van))
 }
 
@@ -126,7 +126,7 @@ fn draw_flight(edit frame: Frame, country: Country, track: [Point], mark: Str, c
 
 fn shade(percent: Int) -> Look {
   text = if percent >= 40 { "▓▓" } else if percent >= 15 { "▒▒" } else { "░░" }
-  look(text, palette.forecast, palette.grass)
+  look(text, palette.forecast, palette.forecast_ground)
 }
 
 fn draw_chance(edit frame: Frame, field: Field, percent: Int) {
@@ -201,7 +201,7 @@ fn draw_drive(edit frame: Frame, drive: [Tile]) {
 }
 
 pub fn show_legend() {
-  legend_row(balloon_look, "balloon", look("■■", palette.black, palette.van), "van")
+  legend_row(balloon_look, "balloon", look("[]", palette.black, palette.van), "van")
   legend_row(shade(20), "forecast", look("∙∙", palette.white, palette.grass), "course")
   legend_row(cover_look(:grass), "clear", look("#▸", palette.black, palette.grass), "gate")
   legend_row(cover_look(:crops), "crops", cover_look(:sheep), "sheep")

@@ -23,3 +23,4 @@ pub const forecast = Color.numbered(129)
 pub const flight = Color.numbered(196)
 pub const faded = Color.numbered(240)
 pub const faded_ground = Color.numbered(235)
+pub const forecast_ground = Color.numbered(183)
