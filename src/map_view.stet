@@ -113,6 +113,11 @@ fn draw_meeting_place(edit frame: Frame, chase: Chase) {
   }
 
   paint(edit frame, gate.inside, look(gate_text(gate), palette.black, palette.white))
+  paint(
+    edit frame,
+    gate.lane,
+    look(ground_look(chase.country, gate.lane).text, palette.black, palette.white),
+  )
 }
 
 // Marks the tiles under a flight, but leaves the roads and gates plain to see.
