@@ -9,6 +9,7 @@ import ./reports { Reports }
 import ./setting { Setting }
 import ./van { Van }
 import ./weather { Level, Weather }
+import ./wind { Wind }
 
 // The last thing that she had to tell the crew.
 pub type News =
@@ -16,6 +17,7 @@ pub type News =
   | agreed(Call)
   | refused(Refusal)
   | leveled(Level)
+  | wind_shifted(Wind)
   | low_on_fuel
   | out_of_fields
   | landed
@@ -114,6 +116,7 @@ pub fn Chase.tick(edit self) {
 
   if @has_met() { return }
   (stage, level) = (@balloon.stage, @radio.level_at(@now))
+  reported = @reports.latest[level].wind
   wind = @weather.wind_at(level, @now)
   @now += 1
   @balloon.fly(@country.fields, wind, @now)
@@ -130,13 +133,16 @@ pub fn Chase.tick(edit self) {
     @van_arrived_at = @now
   }
 
-  if @news_since(stage, level) is some(news) { @news = news }
+  if @news_since(stage, level, reported) is some(news) { @news = news }
 }
 
-// What there is to tell, given her stage and her level a tick ago.
-fn Chase.news_since(self, stage: Stage, level: Level) -> News? {
+// What there is to tell, given her stage, her level and its reported wind a tick ago.
+fn Chase.news_since(self, stage: Stage, level: Level, reported: Wind) -> News? {
+  (new_level, latest) = (@radio.level_at(@now), @reports.latest[level].wind)
+  is_answering = @radio.pending(@now) is not none
   match (stage, @balloon.stage) {
-    (:drifting, :drifting) if @radio.level_at(@now) != level => :leveled(@radio.level_at(@now))
+    (:drifting, :drifting) if new_level != level => :leveled(new_level)
+    (:drifting, :drifting) if latest != reported and not is_answering => :wind_shifted(latest)
     (:drifting, :landing) => if @now >= fuel_time { :low_on_fuel } else { :out_of_fields }
     (:landing, :down(_)) => :landed
     else => none

@@ -1,7 +1,6 @@
 import ./game_time { ticks_per_minute }
 import ./grid { Tile }
 import ./sketches
-import ./wind { Wind }
 
 fn chase_on(map_number: u32) -> Chase { Chase.new(Setting.new(map_number)) }
 

@@ -1,5 +1,6 @@
 // What the pilot says over the radio.
-import ./chase { Chase, News }
+import ./chase { Chase }
+import ./compass
 import ./game_time
 import ./radio { Refusal }
 import ./weather
@@ -19,6 +20,8 @@ pub fn latest(chase: Chase) -> Text {
       "Will do. I'll be at {weather.height(call.level)} m in {game_time.format(radio.delay)}."
     :refused(refusal) => excuse(refusal)
     :leveled(level) => "Level at {weather.height(level)} m."
+    :wind_shifted(wind) =>
+      "The wind's shifting. I'm making {wind.kmh().to_fixed(0)} km/h to the {compass.point(wind)}."
     :low_on_fuel => "That's my reserve. I've picked a field, so meet me at its gate."
     :out_of_fields => "There's nowhere to land further on, so I'm taking this field now!"
     :landed => "I'm down, and standing in a field. Where are you?"

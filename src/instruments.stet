@@ -3,13 +3,13 @@ import extra/term_ui as ui
 import extra/tui { Run, Style }
 import ./balloon { fuel_time }
 import ./chase { Chase }
+import ./compass
 import ./forecast { Forecast }
 import ./game_time { ticks_per_minute }
 import ./map_view
 import ./palette
 import ./radio
 import ./weather { level_count }
-import ./wind { Wind }
 
 const heading = Style { bold: true }
 const gauge_width = 10
@@ -68,34 +68,13 @@ fn wind_table(chase: Chase) {
     speed = report.wind.kmh().to_fixed(0)
     age = if is_drifting { game_time.format(chase.now - report.made_at) } else { "-" }
     ui.label(
-      height.pad_end(7) + compass(report.wind).pad_end(6) + speed.pad_start(3) + age.pad_start(5),
+      height.pad_end(7)
+        + "{compass.arrow(report.wind)} {compass.point(report.wind)}".pad_end(6)
+        + speed.pad_start(3)
+        + age.pad_start(5),
       style: Style { reverse: is_hers },
     )
   }
-}
-
-const arrows = "↑ ↗ → ↘ ↓ ↙ ← ↖"
-const compass_points = "N NNE NE ENE E ESE SE SSE S SSW SW WSW W WNW NW NNW"
-
-// The way that a wind blows to.
-fn compass(wind: Wind) -> Text {
-  "{nearest_mark(arrows, wind)} {nearest_mark(compass_points, wind)}"
-}
-
-// The marks are evenly spaced, clockwise from north.
-fn nearest_mark(marks: Str, wind: Wind) -> Text {
-  choices = marks.words().list()
-  steps =
-    (wind.bearing() / 360.0 * F64(choices.size)).round().to_int() else panic("a wind is finite")
-  choices[steps.floor_mod(choices.size)]
-}
-
-test compass {
-  Wind.blowing(0.0, 9.0)   => "↑ N"
-  Wind.blowing(70.0, 9.0)  => "→ ENE"
-  Wind.blowing(180.0, 9.0) => "↓ S"
-  Wind.blowing(230.0, 9.0) => "↙ SW"
-  Wind.blowing(355.0, 9.0) => "↑ N"
 }
 
 fn radio_status(chase: Chase) {

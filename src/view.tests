@@ -189,3 +189,12 @@ test "no keys break the screen or cut its text off" (map_number: u32, choices: L
     expect game.app.forecast == game.app.chase.forecast()
   }
 }
+
+test "she speaks of a change in the wind when she reports it, and not before" {
+  var game = Game.new(7)
+  game.press(" ")
+  game.wait(47)
+  expect not game.screen().contains("shifting")
+  game.wait(1)
+  expect game.screen().contains("The wind's shifting.")
+}
