@@ -54,6 +54,12 @@ pub fn Balloon.fly(edit self, fields: [Field], wind: Wind, now: Ticks) {
     @at == wind.carry(old @at) and @choice.from == @at and @choice.wind == wind
   }
 
+  // She picks her field from where she is. If she goes no further, it's the one that she had in
+  // view.
+  claim if old @stage is :drifting {
+    @choice.from == @at and (@at != old @at or @choice == old @choice)
+  }
+
   // She never drifts on without fuel, changes her mind about a field or takes off again.
   claim if now >= fuel_time { @stage is not :drifting }
   claim if old @stage is not :drifting { @choice == old @choice and @stage is not :drifting }

@@ -69,10 +69,25 @@ pub fn Chase.new(take setting: Setting) -> Chase {
 
 // Once it's at her gate the van stays there, so that a key that's held down can't overshoot it.
 pub fn Chase.steer(edit self, direction: Direction) {
+  claim @only_orders_differ(old self) and @radio == old @radio
+
   if not @is_van_at_gate() { @van.steer(@country, direction) }
 }
 
-pub fn Chase.brake(edit self) { @van.stop() }
+pub fn Chase.brake(edit self) {
+  claim @only_orders_differ(old self) and @radio == old @radio
+
+  @van.stop()
+}
+
+// A key moves nothing by itself, and doesn't touch the clock or the reports.
+spec fn Chase.only_orders_differ(self, before: Chase) -> Bool {
+  @now == before.now
+    and @balloon == before.balloon
+    and @reports == before.reports
+    and @van.at == before.van.at
+    and @van.delay == before.van.delay
+}
 
 // Asks her to change height. Her answer is in `news`.
 pub fn Chase.call(edit self, request: Request) {
@@ -84,7 +99,15 @@ pub fn Chase.call(edit self, request: Request) {
     @radio == old @radio
   }
 
-  claim @balloon == old @balloon and @now == old @now
+  claim if is_allowed {
+    every time: Ticks {
+      @radio.level_at(time)
+        == (old @radio).level_at(time)
+          + if radio.has_two_minutes_passed(@now, time) { request.step } else { 0 }
+    }
+  }
+
+  claim @only_orders_differ(old self)
 
   deadline = if @balloon.stage is :drifting { fuel_time } else { @now }
   @radio.call(request, @now, deadline) catch refusal {
