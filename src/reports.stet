@@ -1,5 +1,4 @@
 // What the crew has been told about the winds.
-import arrays
 import ./game_time { Ticks, ticks_per_minute }
 import ./weather { Level, Weather, level_count }
 import ./wind { Wind }
@@ -24,11 +23,17 @@ pub spec fn Reports.are_history(self, weather: Weather, now: Ticks) -> Bool {
 pub fn Reports.at_launch(weather: Weather) -> Reports {
   claim result.are_history(weather, 0)
 
-  Reports { latest: arrays.filled_by(level => measure(weather, level, 0)) }
+  Reports { latest: measure_all(weather, 0) }
 }
 
 fn measure(weather: Weather, level: Level, now: Ticks) -> Report {
   Report { wind: weather.wind_at(level, now), made_at: now }
+}
+
+fn measure_all(weather: Weather, now: Ticks) -> [Report; level_count] {
+  var reports = [measure(weather, 0, now); level_count]
+  for level in 1..level_count { reports[level] = measure(weather, level, now) }
+  reports
 }
 
 // Takes the reports that are due. She also gives one as soon as she gets to a new level.
@@ -42,7 +47,7 @@ pub fn Reports.listen(
   claim if (old self).are_history(weather, now) { @are_history(weather, now) }
 
   if now % office_interval == 0 {
-    @latest = arrays.filled_by(level => measure(weather, level, now))
+    @latest = measure_all(weather, now)
   } else if is_new_level or now % pilot_interval == 0 {
     @latest[her_level] = measure(weather, her_level, now)
   }
