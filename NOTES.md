@@ -11,3 +11,16 @@
 4. I get three radio calls. Each is spent once, and moves her one level exactly two minutes later. A call that is refused costs nothing.
 5. The van keeps to lanes and fords, and never jumps.
 6. I'm scored on the time from her touchdown until the van is at her gate, and a longer wait never scores more.
+
+## Other rules
+- She picks her field after 18 minutes, and then flies straight to its middle at about 16 km/h, whatever the wind does. Of two fields that are equally near, she takes the one that the map lists first.
+- Only grass is clear, and not every grass field has a gate.
+- There are four levels, from 300 m to 1,200 m, and she starts at 600 m. The winds change every three minutes.
+- She reports the wind at her level every two minutes, and on reaching a new level. All four levels are reported at launch and every eight minutes.
+- She refuses a call while another is still to take effect, if it would take her above or below the four levels, or if it couldn't take effect before she picks her field at 18 minutes.
+- The forecast allows for a call as soon as it's made. If no reported wind leads to a field, the panel says that there's no forecast.
+- A tile is 250 m. The van takes 30 seconds for a tile of lane, and two minutes for a ford. It stops at a dead end, and at a T-junction if no turn has been chosen.
+- Once she has picked a field, the van stops at its gate and stays there. Having passed that gate earlier counts for nothing.
+- Part of a point is rounded against the player, and the score stops at 0. There's no time limit.
+- The clock waits for the first order. It also stops for the help, and while the window is too small. Any order ends a pause.
+- Nothing is saved between runs.
