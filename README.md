@@ -21,7 +21,7 @@ Shaded fields are where she may land, and white dots are her course if the repor
 
 ## What's proved
 - She only lands in the middle of a clear field that has a gate, and no such field was nearer and downwind when she picked it. Downwind is by the wind that last carried her, and she never changes her mind.
-- She drifts with the real wind at her height, and has picked a field by the time that the fuel gauge is empty.
+- When she drifts, it's with the real wind at her height. She has picked a field by the time that the fuel gauge is empty.
 - The forecast depends on the reports, the calls, the map, the time and her position, and never on the real weather. Each report is a wind that has really blown at that height.
 - There are at most three calls. Each moves her one level from exactly two minutes later, unless she has picked a field by then. A call that the rules allow is never refused, and one that's refused costs nothing.
 - The van moves a tile at a time, and only onto a lane or a ford.

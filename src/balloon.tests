@@ -34,3 +34,9 @@ test "she keeps the field in view if the wind turns away from every field, or dr
 test "she doesn't take off with nowhere to land" {
   expect Balloon.aloft([plot(0, 10)], start, to_the_east) is none
 }
+
+test "she doesn't drift off the map, even with a field still downwind" {
+  // This wind would take her over the top edge after 175 ticks.
+  balloon = after_flying([plot(28, 0)], Wind { east: 100, south: -60 }, 176)
+  expect balloon.stage is :landing and balloon.at.y == 0
+}

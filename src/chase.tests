@@ -118,3 +118,13 @@ test "the van stops at the gate that she has picked, even with a key held down" 
 
   expect chase.has_met() and chase.van_arrived_at < chase.now - 6
 }
+
+test "a call lapses if she runs out of fields before it takes effect" {
+  var chase = chase_along_one_lane()
+  chase.run_until(150)
+  chase.call(:climb)
+  chase.run_until(160)
+  expect chase.news == :out_of_fields
+  chase.run_until(200)
+  expect chase.news == :landed and chase.radio.calls_left() == 2
+}

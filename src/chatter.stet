@@ -43,3 +43,7 @@ table greeting(minutes_waited: Int) -> Str {
   6..=11 => "I've met the farmer, his dog and both of his brothers."
   else   => "I was about to apply for planning permission."
 }
+
+test "her excuses and greetings fit on the screen after her name" {
+  expect excuse(each(Refusal.all)).size <= 73 and greeting(each(0..15)).size <= 73
+}
