@@ -1,0 +1,149 @@
+// These read the map back from the characters that were drawn, as a player would.
+import ./crew
+import ./forecast { Chance }
+import ./grid { Area }
+import ./setting { Setting }
+import ./sketches
+
+type Picture { rows: List<List<Char>> }
+
+fn Picture.of(draw: fn(edit Frame)) -> Picture {
+  var frame = Frame.new((width, grid.rows))
+  draw(edit frame)
+  var rows = frame.text().lines().map(line => line.char_list())
+  rows.grow_to(grid.rows, [])
+  for edit row in rows { row.grow_to(width, ' ') }
+  Picture { rows }
+}
+
+fn Picture.at(self, tile: Tile) -> Text {
+  "{@rows[tile.y][2 * tile.x]}{@rows[tile.y][2 * tile.x + 1]}"
+}
+
+// The area's rows, run together.
+fn Picture.over(self, area: Area) -> Text { area.tiles().map(tile => @at(tile)).join("") }
+
+fn Picture.tiles_with(self, marks: Str) -> Set<Tile> {
+  Set.of(
+    whole_map.tiles().filter(tile => marks.char_list().any(mark => @at(tile).contains("{mark}")))
+  )
+}
+
+test "a gate's arrow points at its lane" {
+  (x, y, text) = each((5, 4, "▴#"), (6, 5, "#▸"), (5, 6, "▾#"), (4, 5, "◂#"))
+  inside = Tile { x: 5, y: 5 }
+  var country = Country.new()
+  country.add_field(Field { ..sketches.plot(5, 5), gate: Gate { inside, lane: Tile { x, y } } })
+  expect Picture.of((edit frame) => draw_country(edit frame, country)).at(inside) == text
+}
+
+test "a road is drawn leading just where it leads, and every gate is shown" (map_number: u32) {
+  country = Setting.new(map_number).country
+  picture = Picture.of((edit frame) => draw_country(edit frame, country))
+  for (direction, marks) in [
+    (Direction.north, "╋┣┻┗┫┃┛╹╏"),
+    (:east, "━╍"),
+    (:south, "╋┣┫┃┳┏┓╻╏"),
+    (:west, "╋┻┫┛┳┓╸╍"),
+  ] {
+    var drawn = picture.tiles_with(marks)
+    if direction is :west {
+      drawn.extend(whole_map.tiles().filter(tile => picture.at(tile) == "━━"))
+    }
+
+    leading = whole_map.tiles()
+      .filter(tile => country.is_road(tile) and country.is_road(tile.toward(direction)))
+    expect drawn == Set.of(leading)
+  }
+
+  fords = whole_map.tiles().filter(tile => country.ground(tile) is :ford)
+  expect picture.tiles_with("╍╏") == Set.of(fords)
+  expect picture.tiles_with("#") == Set.of(country.fields.filter_map(field => field.gate?.inside))
+}
+
+test "each kind of field looks as the legend says" {
+  (cover, text) =
+    each((Cover.grass, "  "), (:crops, "≡≡"), (:sheep, "m "), (:wood, "♣♠"), (:marsh, "\" "))
+  var country = Country.new()
+  country.add_field(Field { ..sketches.plot(5, 5), cover, gate: none })
+  expect Picture.of((edit frame) => draw_country(edit frame, country)).at(Tile { x: 5, y: 5 })
+    == text
+}
+
+test "a likelier field is shaded darker, and shows its chance without hiding its gate" {
+  (percent, text) = each(
+    (3, "▴#░░░░░░"),
+    (14, "▴#░░░░░░"),
+    (15, "▴#▒▒15%▒"),
+    (39, "▴#▒▒39%▒"),
+    (40, "▴#▓▓40%▓"),
+    (100, "▴#▓▓100%"),
+  )
+  field = Field { ..sketches.plot(5, 5), area: Area { left: 5, top: 5, width: 2, height: 2 } }
+  var country = Country.new()
+  country.add_field(field)
+  picture = Picture.of((edit frame) => {
+    draw_country(edit frame, country)
+    draw_chance(edit frame, field, percent)
+  })
+
+  expect picture.over(field.area) == text
+}
+
+test "just the forecast's fields are shaded, each with its own chance" (map_number: u32) {
+  chase = Chase.new(Setting.new(map_number))
+  expected = chase.forecast() else panic("the reports at launch are right")
+  picture = Picture.of((edit frame) => draw_chase(edit frame, chase, expected))
+  var shaded = Set<Tile>()
+  for Chance { field, percent } in expected.chances {
+    area = chase.country.fields[field].area
+    shaded.extend(area.tiles().filter(tile => not picture.at(tile).contains("#")))
+    expect picture.over(area).contains("{percent}%") == (percent >= 15)
+  }
+
+  expect picture.tiles_with("░▒▓%0123456789") == shaded
+  course = Set.of(expected.track.map(point => point.tile()))
+  dotted = picture.tiles_with("∙")
+  expect dotted.size > 0 and course.has_all(dotted)
+}
+
+test "the van points the way that it will go" {
+  (direction, text) = each((Direction.north, "▲▲"), (:east, "[►"), (:south, "▼▼"), (:west, "◄]"))
+  var van = Van.new(Tile { x: 1, y: 1 }, direction.opposite())
+  expect Picture.of((edit frame) => draw_van(edit frame, van)).at(van.at) == "[]"
+  van.steer(sketches.roads(".+.\n+++\n.+."), direction)
+  expect Picture.of((edit frame) => draw_van(edit frame, van)).at(van.at) == text
+}
+
+test "the balloon is drawn where she is, even in a corner" {
+  tile = each(Tile { x: 0, y: 0 }, Tile { x: 7, y: 3 }, Tile { x: 28, y: 20 })
+  expect Picture.of((edit frame) => draw_balloon(edit frame, tile.middle())).at(tile) == "()"
+}
+
+test "her field is marked, and the result has both tracks from end to end" (map_number: u32) {
+  var chase = Chase.new(Setting.new(map_number))
+  var flown = Set.of([chase.balloon.at.tile()]), driven = Set.of([chase.van.at])
+  start = chase.van.at
+  while not chase.has_met() {
+    if chase.van.delay <= 1 and chase.meeting_gate() is some(gate) {
+      if crew.way_to(chase, gate.lane) is some(way) { chase.steer(way) }
+    }
+
+    chase.tick()
+    flown.add(chase.balloon.at.tile())
+    driven.add(chase.van.at)
+  }
+
+  field = Set.of(chase.country.fields[chase.balloon.choice.field].area.tiles())
+  during = Picture.of((edit frame) => draw_chase(edit frame, chase, none))
+  expect field.has_all(during.tiles_with("╳")) and during.tiles_with("╳#()").has_all(field)
+  expect flown.has_all(during.tiles_with("•")) and during.tiles_with("•").size > 0
+
+  // The start, the balloon and the van are drawn over the tracks.
+  result = Picture.of((edit frame) => draw_result(edit frame, chase))
+  covered = result.tiles_with("G()[")
+  expect result.at(start) == "GO" and result.at(chase.van.at) == "[]"
+  expect result.tiles_with("●").union(covered) == flown.union(covered)
+  lines = result.tiles_with("╋┣┻┗┫┃┛╹┳┏━╺┓╻╸")
+  expect lines.union(covered) == driven.union(covered)
+}
