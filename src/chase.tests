@@ -1,5 +1,4 @@
 import ./game_time { ticks_per_minute }
-import ./grid { Tile }
 import ./sketches
 
 fn chase_on(map_number: u32) -> Chase { Chase.new(Setting.new(map_number)) }
@@ -67,15 +66,7 @@ test "a wind that nobody has reported yet doesn't change the forecast" (map_numb
   expect real.balloon != other.balloon
 }
 
-// A straight lane along the top, with her only field beside it.
-fn chase_along_one_lane(field_x: Int = 8) -> Chase {
-  var country = sketches.roads("+".repeat(field_x + 4))
-  country.add_field(sketches.plot(field_x, 1))
-  wind = Wind { east: 50, south: 0 }
-  balloon = Balloon.aloft(country.fields, Tile { x: 0, y: 1 }.middle(), wind) else panic("no field")
-  weather = Weather { spells: [[wind; 4]] }
-  Chase.new(Setting { country, weather, balloon, van_start: Tile { x: 0, y: 0 } })
-}
+fn chase_along_one_lane(field_x: Int = 8) -> Chase { Chase.new(sketches.along_one_lane(field_x)) }
 
 fn Chase.run_until(edit self, time: Ticks) {
   for _ in @now..time { @tick() }

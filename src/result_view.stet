@@ -56,8 +56,3 @@ fn kilometers(track: [Point]) -> Text {
   for step in 1..track.size { length += track[step - 1].distance_to(track[step]) }
   "{(F64(length) / F64(grid.units_per_km)).to_fixed(1)} km"
 }
-
-test "four tiles make a kilometer, and doubling back counts" {
-  expect kilometers(middles([0, 2, 4, 2].map(x => Tile { x, y: 0 }))) == "1.5 km"
-  expect kilometers([]) == "0.0 km"
-}

@@ -1,6 +1,10 @@
 // Small countries for tests, drawn by hand.
+import ./balloon { Balloon }
 import ./country { Country, Field, Gate }
 import ./grid { Area, Tile }
+import ./setting { Setting }
+import ./weather { Weather }
+import ./wind { Wind }
 
 // Draws roads in the map's top left corner. `+` is a lane, `=` is a ford and the rest is hedge.
 pub fn roads(sketch: Str) -> Country {
@@ -19,4 +23,18 @@ pub fn roads(sketch: Str) -> Country {
 pub fn plot(x: Int, y: Int) -> Field {
   gate = Gate { inside: Tile { x, y }, lane: Tile { x, y: y - 1 } }
   Field { area: Area { left: x, top: y, width: 1, height: 1 }, cover: :grass, gate }
+}
+
+// A straight lane along the top, with her only field beside it and a steady wind toward that.
+pub fn along_one_lane(field_x: Int) -> Setting {
+  var country = roads("+".repeat(field_x + 4))
+  country.add_field(plot(field_x, 1))
+  wind = Wind { east: 50, south: 0 }
+  balloon = Balloon.aloft(country.fields, Tile { x: 0, y: 1 }.middle(), wind) else panic("no field")
+  Setting {
+    country,
+    weather: Weather { spells: [[wind; 4]] },
+    balloon,
+    van_start: Tile { x: 0, y: 0 },
+  }
 }

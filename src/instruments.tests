@@ -1,0 +1,77 @@
+import ./setting { Setting }
+import ./sketches
+import ./weather { Weather }
+import ./wind { Wind }
+
+fn panel(chase: Chase) -> List<Text> {
+  var session = ui.Session.new((21, 21))
+  frame = session.render((edit provider) => with ui.View = edit provider {
+    show(chase, chase.forecast())
+  })
+
+  frame.text().lines().map(line => "{line}")
+}
+
+fn run_until(edit chase: Chase, time: Int) {
+  for _ in chase.now..time { chase.tick() }
+}
+
+test "each height shows its own latest report, and its age" {
+  at_launch = [
+    Wind.blowing(0.0, 5.0),
+    Wind.blowing(90.0, 9.0),
+    Wind.blowing(110.0, 14.0),
+    Wind.blowing(225.0, 20.0),
+  ]
+  weather = Weather { spells: [at_launch, [Wind.blowing(70.0, 7.0); 4]] }
+  var chase = Chase.new(Setting { ..sketches.along_one_lane(20), weather })
+  run_until(edit chase, 6)
+  chase.call(:climb)
+  run_until(edit chase, 47)
+
+  // Every wind changed at 3:00, but nobody has said so yet.
+  expect panel(chase)[3..8] == [
+    "WIND   to   km/h  age",
+    " 1200m ↙ SW   20 3:55",
+    "► 900m → ESE  14 1:25",
+    "  600m → E     9 1:55",
+    "  300m ↑ N     5 3:55",
+  ]
+
+  chase.tick()
+  expect panel(chase)[4..8] == [
+    " 1200m ↙ SW   20 4:00",
+    "► 900m → ENE   7 0:00",
+    "  600m → E     9 2:00",
+    "  300m ↑ N     5 4:00",
+  ]
+}
+
+test "the fuel runs down, and then the panel counts her wait" {
+  (time, status, advice) = each(
+    (0, "FUEL ██████████ 18:00", "Lands in ~27 min"),
+    (108, "FUEL █████·····  9:00", "Lands in ~18 min"),
+    (215, "FUEL █·········  0:05", "Lands in ~9 min"),
+    (216, "LANDING", "Drive to her gate"),
+    (319, "SHE'S WAITING 0:00", "Drive to her gate"),
+    (350, "SHE'S WAITING 2:35", "Drive to her gate"),
+  )
+  var chase = Chase.new(sketches.along_one_lane(20))
+  run_until(edit chase, time)
+  expect panel(chase)[..2] == [status, advice]
+}
+
+test "once she has picked a field, the panel offers no call and says when the van is there" {
+  var chase = Chase.new(sketches.along_one_lane(20))
+  run_until(edit chase, 120)
+  chase.steer(:east)
+  run_until(edit chase, 300)
+  lines = panel(chase)
+  expect lines[..2] == ["LANDING", "You're at her gate"] and lines[10] == "No more changes"
+  expect lines[4..8].all(line => line.starts_with(" ") and line.ends_with(" -"))
+}
+
+test "the panel says so if no reported wind leads to a field" {
+  weather = Weather { spells: [[Wind { east: -50, south: 0 }; 4]] }
+  expect panel(Chase.new(Setting { ..sketches.along_one_lane(20), weather }))[1] == "No forecast"
+}
