@@ -1,5 +1,8 @@
 import ./balloon { fuel_time }
+import ./chase { Chase }
 import ./grid { Tile }
+import ./radio { Request }
+import ./setting { Setting }
 import ./sketches { plot }
 import ./weather { Weather }
 
@@ -40,4 +43,52 @@ test "it allows for a call that hasn't taken effect yet" {
 
 test "there's no forecast if every field is upwind" {
   expect make(wall, knowledge_at(0, 27)) is none
+}
+
+// The only report of her wind was made at launch, and she's close to the wall.
+fn stale_knowledge_at(now: Ticks) -> Knowledge {
+  Knowledge { ..knowledge_at(now, 14), reports: knowledge_at(0, 14).reports }
+}
+
+test "an old report spreads the forecast wider than a fresh one of the same wind" {
+  fresh = forecast_from(knowledge_at(90, 14))
+  stale = forecast_from(stale_knowledge_at(90))
+  expect stale.track == fresh.track
+  expect stale.chances.size > fresh.chances.size
+  expect stale.chances[0].percent < fresh.chances[0].percent
+}
+
+test "a report is doubted by how old it will be when she's in that wind" {
+  (time, degrees) = each((48, 10.0), (108, 15.0), (192, 20.0))
+  wind = guessed_wind(stale_knowledge_at(48), Guess { turn: 1.0, pace: 1.0 }, time)
+  expect (wind.bearing() - 90.0 - degrees).abs() < 1.0
+}
+
+test "the likeliest field is first, and a wind is as likely to veer as to back" {
+  chances = forecast_from(knowledge_at(each(0, 100, 200), 8)).chances
+  expect chances.reversed().map(chance => chance.percent).is_sorted()
+  for chance in chances {
+    expect chances.has(Chance { ..chance, field: 20 - chance.field })
+  }
+}
+
+test "if the winds hold, she flies just the course that was forecast" (
+  map_number: u32,
+  request: Request,
+  now: u8,
+) {
+  var setting = Setting.new(map_number)
+  setting.weather = Weather { spells: [setting.weather.spells[0]] }
+  var chase = Chase.new(setting)
+  for _ in 0..now % 48 { chase.tick() }
+  chase.call(request)
+  expected = chase.forecast() else panic("no forecast")
+  var flown = List<Point>()
+  while chase.balloon.stage is not :down(_) {
+    chase.tick()
+    flown.push(chase.balloon.at)
+  }
+
+  expect flown == expected.track and chase.now == expected.touchdown
+  expect expected.chances.any(chance => chance.field == chase.balloon.choice.field)
 }

@@ -1,7 +1,11 @@
 // A Session runs the view with no terminal.
-import ./balloon { fuel_time }
+import ./balloon { Balloon, fuel_time }
+import ./chase { Chase }
 import ./crew
 import ./score
+import ./setting { Setting }
+import ./weather { launch_level }
+import ./wind { Wind }
 
 type Game { app: App, session: ui.Session }
 
@@ -197,4 +201,50 @@ test "she speaks of a change in the wind when she reports it, and not before" {
   expect not game.screen().contains("shifting")
   game.wait(1)
   expect game.screen().contains("The wind's shifting.")
+}
+
+// All that's drawn from a chase, colors and all.
+fn picture_of(chase: Chase) -> List<List<Run>> {
+  var session = ui.Session.new((80, 24))
+  frame = session.render((edit provider) => with ui.View = edit provider {
+    ui.row(height: :fixed(grid.rows), () => {
+      ui.canvas(
+        width: :fixed(map_view.width),
+        (edit canvas) => map_view.draw_chase(edit canvas, chase, chase.forecast()),
+      )
+      instruments.show(chase, chase.forecast())
+    })
+
+    ui.label(chatter.latest(chase))
+  })
+
+  frame.runs()
+}
+
+test "the screen doesn't give away the field that she has in view" (map_number: u32) {
+  setting = Setting.new(map_number)
+  wind = setting.weather.wind_at(launch_level, 0)
+  turned = Wind.blowing(wind.bearing() + each(-60.0, 60.0), 10.0)
+  balloon = Balloon.aloft(setting.country.fields, setting.balloon.at, turned) else return
+  expect picture_of(Chase.new(Setting { ..setting, balloon })) == picture_of(Chase.new(setting))
+}
+
+test "the screen doesn't give away a wind that hasn't been reported" (map_number: u32) {
+  setting = Setting.new(map_number)
+  var altered = copy setting
+  for spell in 1..altered.weather.spells.size {
+    for level in [0, 2, 3] {
+      altered.weather.spells[spell][level] = Wind { east: 0, south: 0 }
+    }
+  }
+
+  // She stays at her own level, so nobody hears of the others until 8:00.
+  var real = Chase.new(setting), other = Chase.new(altered)
+  while real.now < 96 and real.balloon.stage is :drifting {
+    if real.now % 19 == 0 { expect picture_of(real) == picture_of(other) }
+    real.tick()
+    other.tick()
+  }
+
+  expect real.balloon.stage is not :drifting or picture_of(real) != picture_of(other)
 }
