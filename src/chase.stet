@@ -49,10 +49,24 @@ pub type Chase {
       @balloon.at == field.area.middle() and field.cover is :grass and field.gate is not none
     }
   }
+  // Each track ends where its traveler is now, and hers has a place for every tick in the air.
+  claim @flight.last() == some(@balloon.at) and @drive.last() == some(@van.at)
+  claim @flight.size == 1 + if @balloon.stage is :down(touchdown) { touchdown } else { @now }
+  // The clock stops as soon as she's down and the van is at her gate, whichever comes last.
+  claim @van_arrived_at <= @now
+  claim if @balloon.stage is :down(touchdown) and @is_van_outside_her_field() {
+    @now == max(touchdown, @van_arrived_at)
+  }
+
+spec fn Chase.is_van_outside_her_field(self) -> Bool {
+  @country.fields.get(@balloon.choice.field)?.gate is some(gate) and gate.lane == @van.at
+}
 
 pub fn Chase.new(take setting: Setting) -> Chase {
   proved require setting.balloon.obeys_pilot(setting.country.fields)
   proved require setting.balloon.stage is :drifting
+  claim result.now == 0 and result.radio.calls.is_empty() and result.country == setting.country
+  claim result.flight == [setting.balloon.at] and result.drive == [setting.van_start]
 
   Setting { country, weather, balloon, van_start } = take setting
   reports = Reports.at_launch(weather)
@@ -80,13 +94,18 @@ pub fn Chase.brake(edit self) {
   @van.stop()
 }
 
-// A key moves nothing by itself, and doesn't touch the clock or the reports.
+// A key moves nothing by itself, and doesn't touch the clock, the reports or the tracks.
 spec fn Chase.only_orders_differ(self, before: Chase) -> Bool {
   @now == before.now
     and @balloon == before.balloon
     and @reports == before.reports
     and @van.at == before.van.at
     and @van.delay == before.van.delay
+    and @van_arrived_at == before.van_arrived_at
+    and @flight == before.flight
+    and @drive == before.drive
+    and @country == before.country
+    and @weather == before.weather
 }
 
 // Asks her to change height. Her answer is in `news`.
@@ -125,7 +144,7 @@ pub fn Chase.tick(edit self) {
       and @balloon.at == @balloon.choice.wind.carry(old @balloon.at)
   }
 
-  claim @radio == old @radio
+  claim @radio == old @radio and @country == old @country and @weather == old @weather
 
   // The clock runs until they meet, and her touchdown is on that clock.
   claim if (old self).has_met() { self == old self } else { @now == old @now + 1 }
@@ -137,6 +156,20 @@ pub fn Chase.tick(edit self) {
   claim @van.at == old @van.at
     or (old @van.delay <= 1 and van.is_road_step(@country, old @van.at, @van.at))
 
+  // The tracks record every move, and nothing else.
+  claim @flight
+    == if old @balloon.stage is :down(_) { old @flight } else { old @flight + [@balloon.at] }
+  claim if @van.at == old @van.at {
+    @drive == old @drive and @van_arrived_at == old @van_arrived_at
+  } else {
+    @drive == old @drive + [@van.at] and @van_arrived_at == @now
+  }
+
+  // Her wait only grows while she's standing in the field without the van.
+  claim @wait()
+    == (old self).wait()
+      + if old @balloon.stage is :down(_) and not (old self).has_met() { 1 } else { 0 }
+
   if @has_met() { return }
   (stage, level) = (@balloon.stage, @radio.level_at(@now))
   reported = @reports.latest[level].wind
@@ -144,7 +177,6 @@ pub fn Chase.tick(edit self) {
   @now += 1
   @balloon.fly(@country.fields, wind, @now)
   @van.tick(@country)
-  if @is_van_at_gate() { @van.stop() }
   if @balloon.stage is :drifting {
     her_level = @radio.level_at(@now)
     @reports.listen(@weather, @now, her_level, is_new_level: her_level != level)
@@ -156,6 +188,7 @@ pub fn Chase.tick(edit self) {
     @van_arrived_at = @now
   }
 
+  if @is_van_at_gate() { @van.stop() }
   if @news_since(stage, level, reported) is some(news) { @news = news }
 }
 
@@ -191,6 +224,13 @@ pub fn Chase.has_met(self) -> Bool {
 
 // How long she has stood in her field.
 pub fn Chase.wait(self) -> Ticks {
+  claim if @balloon.stage is not :down(_) { result == 0 }
+
+  // What's scored is the time from her touchdown until the van arrived, or nothing if it was early.
+  claim if @balloon.stage is :down(touchdown) {
+    result == if @has_met() { max(@van_arrived_at - touchdown, 0) } else { @now - touchdown }
+  }
+
   if @balloon.stage is :down(touchdown) { @now - touchdown } else { 0 }
 }
 

@@ -10,6 +10,10 @@ pub fn points(wait: Ticks) -> Int {
   claim (result == 100) == (wait == 0)
   claim if wait % ticks_per_minute == 0 { result == max(100 - 8 * (wait / ticks_per_minute), 0) }
 
+  // Between whole minutes too, it's the exact score rounded down.
+  spec sixtieths = max(100 * 60 - 8 * wait * game_time.seconds_per_tick, 0)
+  claim 60 * result <= sixtieths < 60 * (result + 1)
+
   max(full_marks - (wait * points_per_minute).ceil_div(ticks_per_minute), 0)
 }
 
