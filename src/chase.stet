@@ -2,13 +2,13 @@
 import ./balloon { Balloon, Stage, fuel_time }
 import ./country { Country, Gate }
 import ./forecast { Forecast, Knowledge }
-import ./game_time { Ticks }
+import ./game_time { Ticks, ticks_per_minute }
 import ./grid { Direction, Point, Tile }
 import ./radio { Call, Radio, Refusal, Request }
 import ./reports { Reports }
 import ./setting { Setting }
 import ./van { Van }
-import ./weather { Level, Weather }
+import ./weather { Level, Weather, level_count }
 import ./wind { Wind }
 
 // The last thing that she had to tell the crew.
@@ -40,6 +40,19 @@ pub type Chase {
 }
   // No report gives away a wind that's still to come.
   claim @reports.are_history(@weather, @now)
+  // Nor is one made out of turn, which would give away the wind that's blowing now.
+  claim every level in 0..level_count {
+    reports.is_due(@radio, level, @reports.latest[level].made_at)
+  }
+  // Nor is one missed. Each is from the office's last round or later, and hers is from her last.
+  claim if @balloon.stage is :drifting {
+    every level in 0..level_count {
+      @now - @reports.latest[level].made_at <= @now % (8 * ticks_per_minute)
+    }
+  }
+  claim if @balloon.stage is :drifting {
+    @now - @reports.latest[@radio.level_at(@now)].made_at <= @now % (2 * ticks_per_minute)
+  }
   claim if @balloon.stage is :down(touchdown) { touchdown <= @now }
   // She only ever makes for the nearest clear field downwind that has a gate.
   claim @balloon.obeys_pilot(@country.fields)
@@ -155,6 +168,15 @@ pub fn Chase.tick(edit self) {
   // The van only moves by driving.
   claim @van.at == old @van.at
     or (old @van.delay <= 1 and van.is_road_step(@country, old @van.at, @van.at))
+
+  // The reports that are due arrive, and no others.
+  claim every level in 0..level_count {
+    if @balloon.stage is :drifting and reports.is_due(@radio, level, @now) {
+      @reports.latest[level].made_at == @now
+    } else {
+      @reports.latest[level] == (old @reports).latest[level]
+    }
+  }
 
   // The tracks record every move, and nothing else.
   claim @flight

@@ -49,6 +49,43 @@ test "she reports her own level every two minutes and on arrival, and the office
   expect chase.reports.latest.all(report => report.made_at == 96)
 }
 
+// A call, made this many ticks after the one before.
+data Order { after: u8, request: Request }
+
+test "reports keep to their timetable for a whole chase, whatever the calls" (
+  map_number: u32,
+  orders: [Order; 5],
+) {
+  var chase = chase_on(map_number), due = List<(Int, Request)>(), time = 0
+  for order in orders {
+    time += order.after % 64
+    due.push((time, order.request))
+  }
+
+  var level = 1, changes = List<(Int, Int)>(), heard_at = [0; 4]
+  for now in 0..300 {
+    for (_, request) in due.filter(call => call.0 == now) {
+      chase.call(request)
+      if chase.news is :agreed(_) {
+        changes.push((now + 24, if request is :climb { 1 } else { -1 }))
+      }
+    }
+
+    chase.tick()
+    if chase.balloon.stage is :drifting {
+      if changes.first_where(change => change.0 == chase.now) is some((_, step)) {
+        level += step
+        heard_at[level] = chase.now
+      }
+
+      if chase.now % 24 == 0 { heard_at[level] = chase.now }
+      if chase.now % 96 == 0 { heard_at = [chase.now; 4] }
+    }
+
+    expect chase.reports.latest.map(report => report.made_at) == heard_at
+  }
+}
+
 test "a wind that nobody has reported yet doesn't change the forecast" (map_number: u32) {
   var real = chase_on(map_number)
   var other = copy real

@@ -1,5 +1,6 @@
 // What the crew has been told about the winds.
 import ./game_time { Ticks, ticks_per_minute }
+import ./radio { Radio }
 import ./weather { Level, Weather, level_count }
 import ./wind { Wind }
 
@@ -18,6 +19,17 @@ pub spec fn Reports.are_history(self, weather: Weather, now: Ticks) -> Bool {
     @latest[level].made_at <= now
       and @latest[level].wind == weather.wind_at(level, @latest[level].made_at)
   }
+}
+
+// Whether the crew hears about this level at this time, if she's still drifting.
+pub spec fn is_due(radio: Radio, level: Int, time: Ticks) -> Bool {
+  is_multiple_of_minutes(time, 8)
+    or (radio.level_at(time) == level
+      and (is_multiple_of_minutes(time, 2) or radio.level_at(time - 1) != level))
+}
+
+spec fn is_multiple_of_minutes(time: Int, minutes: Int) -> Bool {
+  time * game_time.seconds_per_tick % (60 * minutes) == 0
 }
 
 pub fn Reports.at_launch(weather: Weather) -> Reports {
@@ -45,6 +57,14 @@ pub fn Reports.listen(
   is_new_level: Bool,
 ) {
   claim if (old self).are_history(weather, now) { @are_history(weather, now) }
+  claim every level in 0..level_count {
+    if is_multiple_of_minutes(now, 8)
+        or (level == her_level and (is_new_level or is_multiple_of_minutes(now, 2))) {
+      @latest[level].made_at == now and @latest[level].wind == weather.wind_at(level, now)
+    } else {
+      @latest[level] == (old @latest)[level]
+    }
+  }
 
   if now % office_interval == 0 {
     @latest = measure_all(weather, now)

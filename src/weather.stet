@@ -63,3 +63,13 @@ test "the wind differs with height, changes with time and never drops" (seed: u3
   expect weather.wind_at(0, 0) != weather.wind_at(3, 0)
   expect weather.spells.any(winds => winds[1] != weather.wind_at(1, 0))
 }
+
+test "each wind holds for three minutes, and then changes" {
+  var rng = random.new(1)
+  weather = Weather.new(90.0, 18 * ticks_per_minute, edit rng)
+  level = each(0..level_count)
+  changes = List
+    .filled_by(216, time => time + 1)
+    .filter(time => weather.wind_at(level, time) != weather.wind_at(level, time - 1))
+  expect changes == [36, 72, 108, 144, 180, 216]
+}
