@@ -1,5 +1,7 @@
 // The balloon's flight. She drifts with the wind until she's down to her reserve of fuel, and then
 // works her way down to the field that she has picked.
+part proofs/balloon
+
 import ./country { Field }
 import ./game_time { Ticks, ticks_per_minute }
 import ./grid { Point }
@@ -31,8 +33,16 @@ pub spec fn Balloon.obeys_pilot(self, fields: [Field]) -> Bool {
     and (@stage is not :down(_) or @at == fields[@choice.field].area.middle())
 }
 
+// She's over the map there, with a field downwind that she could land in.
+pub spec fn can_drift_at(fields: [Field], at: Point, wind: Wind) -> Bool {
+  0 <= at.x < grid.columns * grid.units_per_tile
+    and 0 <= at.y < grid.rows * grid.units_per_tile
+    and any field in fields { pilot.is_suitable(field, at, wind) }
+}
+
 // Returns none if this is off the map, or there's nowhere to land downwind of it.
 pub fn Balloon.aloft(fields: [Field], at: Point, wind: Wind) -> Balloon? {
+  claim (result is not none) == can_drift_at(fields, at, wind)
   claim if result is some(balloon) {
     balloon.obeys_pilot(fields)
       and balloon.at == at
@@ -60,6 +70,21 @@ pub fn Balloon.fly(edit self, fields: [Field], wind: Wind, now: Ticks) {
     @choice.from == @at and (@at != old @at or @choice == old @choice)
   }
 
+  // She stops drifting only when her fuel is gone, or to stay over the map with a field downwind.
+  claim if old @stage is :drifting {
+    if can_drift_at(fields, wind.carry(old @at), wind) {
+      @at == wind.carry(old @at) and @stage == if now < fuel_time { :drifting } else { :landing }
+    } else {
+      @at == old @at and @stage is :landing
+    }
+  }
+
+  // On her way down she never jumps, and all but a little of each step takes her toward her field.
+  // A step of 90 is 22.5 m, and the rest is rounding. She's down once she's within a step.
+  claim if old @stage is :landing and fields.get(@choice.field) is some(field) {
+    is_step_toward(field.area.middle(), old @at, @at, is_last: @stage is :down(_))
+  }
+
   // She never drifts on without fuel, changes her mind about a field or takes off again.
   claim if now >= fuel_time { @stage is not :drifting }
   claim if old @stage is not :drifting { @choice == old @choice and @stage is not :drifting }
@@ -70,6 +95,23 @@ pub fn Balloon.fly(edit self, fields: [Field], wind: Wind, now: Ticks) {
     :drifting => @drift(fields, wind, now)
     :landing => @approach(fields[@choice.field].area.middle(), now)
     :down(_) => {}
+  }
+}
+
+// The balloon after `fly`, for callers' claims to name.
+pub fn Balloon.flown(self, fields: [Field], wind: Wind, now: Ticks) -> Balloon {
+  var balloon = copy self
+  balloon.fly(fields, wind, now)
+  balloon
+}
+
+spec fn is_step_toward(target: Point, from: Point, to: Point, is_last: Bool) -> Bool {
+  if from.distance_to(target) <= 90 {
+    is_last and to == target
+  } else {
+    not is_last
+      and from.distance_to(to) <= 90
+      and to.distance_to(target) <= from.distance_to(target) - 88
   }
 }
 
@@ -85,12 +127,15 @@ fn Balloon.drift(edit self, fields: [Field], wind: Wind, now: Ticks) {
 
 fn Balloon.approach(edit self, target: Point, now: Ticks) {
   require @stage is :landing
+  claim is_step_toward(target, old @at, @at, is_last: @stage is :down(_))
+  claim @choice == old @choice and (@stage is :landing or @stage == :down(now))
 
   distance = @at.distance_to(target)
   if distance <= approach_step {
     @at = target
     @stage = :down(now)
   } else {
+    proof a_rounded_step_is_nearly_exact(target.x - @at.x, target.y - @at.y, distance)
     @at = Point {
       x: @at.x + (target.x - @at.x) * approach_step / distance,
       y: @at.y + (target.y - @at.y) * approach_step / distance,

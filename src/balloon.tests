@@ -40,3 +40,17 @@ test "she doesn't drift off the map, even with a field still downwind" {
   balloon = after_flying([plot(28, 0)], Wind { east: 100, south: -60 }, 176)
   expect balloon.stage is :landing and balloon.at.y == 0
 }
+
+test "she flies straight down to her field at 16 km/h, whatever the wind" (wind: Wind) {
+  fields = [plot(22, 16)]
+  var balloon = after_flying(fields, to_the_east, fuel_time)
+
+  // She has 9,200 to go east and 6,000 south, which is 2.75 km.
+  for now in fuel_time + 1..=fuel_time + 130 {
+    balloon.fly(fields, wind, now)
+    off_the_line = ((balloon.at.x - 13300) * 6000 - (balloon.at.y - 10500) * 9200) / 10984
+    expect off_the_line.abs() < 50
+  }
+
+  expect balloon.stage == :down(fuel_time + 123) and balloon.at == Tile { x: 22, y: 16 }.middle()
+}

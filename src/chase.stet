@@ -54,6 +54,8 @@ pub type Chase {
     @now - @reports.latest[@radio.level_at(@now)].made_at <= @now % (2 * ticks_per_minute)
   }
   claim if @balloon.stage is :down(touchdown) { touchdown <= @now }
+  // She has picked a field by the time that the fuel gauge is empty.
+  claim if @balloon.stage is :drifting { @now < 18 * ticks_per_minute }
   // She only ever makes for the nearest clear field downwind that has a gate.
   claim @balloon.obeys_pilot(@country.fields)
   // She never comes down among crops, sheep, trees or reeds, or where the van can't get in.
@@ -156,6 +158,10 @@ pub fn Chase.tick(edit self) {
     @balloon.choice.wind == @weather.wind_at(@radio.level_at(old @now), old @now)
       and @balloon.at == @balloon.choice.wind.carry(old @balloon.at)
   }
+
+  // Nothing else moves her or holds her up, so all that `fly` claims is true of the chase.
+  spec real_wind = (old @weather).wind_at((old @radio).level_at(old @now), old @now)
+  claim @balloon == (old @balloon).flown(@country.fields, real_wind, @now)
 
   claim @radio == old @radio and @country == old @country and @weather == old @weather
 

@@ -3,7 +3,7 @@
 //
 // Nothing that it's given holds the real weather. That's why it takes her position and not the
 // Balloon, whose field in view was chosen by a wind that may not have been reported.
-import ./balloon { Balloon }
+import ./balloon { Balloon, fuel_time }
 import ./country { Field }
 import ./game_time { Ticks, ticks_per_minute }
 import ./grid { Point }
@@ -47,9 +47,22 @@ pub fn make(fields: [Field], known: Knowledge) -> Forecast? {
 }
 
 fn fly_trial(fields: [Field], known: Knowledge, guess: Guess) -> Trial? {
+  // She always gets down, whatever the wind. If she didn't, the game would hang here.
+  claim terminates
+
   var time = known.now, track = List<Point>()
   var balloon = try Balloon.aloft(fields, known.position, guessed_wind(known, guess, time))
   while balloon.stage is not :down(_) {
+    invariant balloon.obeys_pilot(fields)
+    decreases (
+      if balloon.stage is :drifting { 1 + max(fuel_time - time, 0) } else { 0 },
+      if balloon.stage is :landing {
+        1 + balloon.at.distance_to(fields[balloon.choice.field].area.middle())
+      } else {
+        0
+      },
+    )
+
     balloon.fly(fields, guessed_wind(known, guess, time), time + 1)
     track.push(balloon.at)
     time += 1

@@ -62,6 +62,9 @@ pub fn Point.tile(self) -> Tile {
 }
 
 pub fn Point.distance_to(self, other: Point) -> Size {
+  spec squared = (other.x - @x) * (other.x - @x) + (other.y - @y) * (other.y - @y)
+  claim result * result <= squared < (result + 1) * (result + 1)
+
   (dx, dy) = (other.x - @x, other.y - @y)
   (dx * dx + dy * dy).isqrt()
 }
