@@ -2,7 +2,7 @@
 // works her way down to the field that she has picked.
 part proofs/balloon
 
-import ./country { Field }
+import ./country { Field, Gate }
 import ./game_time { Ticks, ticks_per_minute }
 import ./grid { Point }
 import ./pilot
@@ -53,6 +53,11 @@ pub fn Balloon.aloft(fields: [Field], at: Point, wind: Wind) -> Balloon? {
   if not at.tile().is_on_map() { return none }
   field = try pilot.choose_field(fields, at, wind)
   Balloon { at, choice: Choice { field, from: at, wind } }
+}
+
+// The gate of her field, once she has picked one.
+pub fn Balloon.gate(self, fields: [Field]) -> Gate? {
+  if @stage is :drifting { none } else { fields[@choice.field].gate }
 }
 
 // Flies for the tick that ends at `now`.

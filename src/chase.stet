@@ -67,6 +67,8 @@ pub type Chase {
   // Each track ends where its traveler is now, and hers has a place for every tick in the air.
   claim @flight.last() == some(@balloon.at) and @drive.last() == some(@van.at)
   claim @flight.size == 1 + if @balloon.stage is :down(touchdown) { touchdown } else { @now }
+  // Once she has picked a field, the van can't overshoot its gate.
+  claim if @balloon.stage is not :drifting and @is_van_outside_her_field() { not @van.is_moving }
   // The clock stops as soon as she's down and the van is at her gate, whichever comes last.
   claim @van_arrived_at <= @now
   claim if @balloon.stage is :down(touchdown) and @is_van_outside_her_field() {
@@ -99,12 +101,16 @@ pub fn Chase.new(take setting: Setting) -> Chase {
 // Once it's at her gate the van stays there, so that a key that's held down can't overshoot it.
 pub fn Chase.steer(edit self, direction: Direction) {
   claim @only_orders_differ(old self) and @radio == old @radio
+  claim if not @is_van_at_gate()
+      and van.is_road_step(@country, @van.at, @van.at.toward(direction)) {
+    @van.is_moving and @van.next_turn == some(direction)
+  }
 
   if not @is_van_at_gate() { @van.steer(@country, direction) }
 }
 
 pub fn Chase.brake(edit self) {
-  claim @only_orders_differ(old self) and @radio == old @radio
+  claim @only_orders_differ(old self) and @radio == old @radio and not @van.is_moving
 
   @van.stop()
 }
@@ -141,7 +147,7 @@ pub fn Chase.call(edit self, request: Request) {
     }
   }
 
-  claim @only_orders_differ(old self)
+  claim @only_orders_differ(old self) and @van == old @van
 
   deadline = if @balloon.stage is :drifting { fuel_time } else { @now }
   @radio.call(request, @now, deadline) catch refusal {
@@ -174,6 +180,12 @@ pub fn Chase.tick(edit self) {
   // The van only moves by driving.
   claim @van.at == old @van.at
     or (old @van.delay <= 1 and van.is_road_step(@country, old @van.at, @van.at))
+  claim if not old @van.is_moving { @van.at == old @van.at }
+  claim if (old @van).due_turn(@country) is some(turn) { @van.at == (old @van.at).toward(turn) }
+
+  // Each tile takes its full time, and no longer.
+  claim if @van.at != old @van.at { @van.delay == van.crossing_time(@country, @van.at) }
+  claim if old @van.delay > 1 and @now != old @now { @van.delay == old @van.delay - 1 }
 
   // The reports that are due arrive, and no others.
   claim every level in 0..level_count {
@@ -205,6 +217,7 @@ pub fn Chase.tick(edit self) {
   @now += 1
   @balloon.fly(@country.fields, wind, @now)
   @van.tick(@country)
+  if @balloon.gate(@country.fields)?.lane == some(@van.at) { @van.stop() }
   if @balloon.stage is :drifting {
     her_level = @radio.level_at(@now)
     @reports.listen(@weather, @now, her_level, is_new_level: her_level != level)
@@ -216,7 +229,6 @@ pub fn Chase.tick(edit self) {
     @van_arrived_at = @now
   }
 
-  if @is_van_at_gate() { @van.stop() }
   if @news_since(stage, level, reported) is some(news) { @news = news }
 }
 
@@ -234,9 +246,7 @@ fn Chase.news_since(self, stage: Stage, level: Level, reported: Wind) -> News? {
 }
 
 // The gate of her field, once she has picked one.
-pub fn Chase.meeting_gate(self) -> Gate? {
-  if @balloon.stage is :drifting { none } else { @country.fields[@balloon.choice.field].gate }
-}
+pub fn Chase.meeting_gate(self) -> Gate? { @balloon.gate(@country.fields) }
 
 pub fn Chase.is_van_at_gate(self) -> Bool { @meeting_gate()?.lane == some(@van.at) }
 

@@ -8,6 +8,8 @@ const ford_ticks = 24
 
 // How long the van has to spend on a tile before it can leave.
 pub fn crossing_time(country: Country, tile: Tile) -> Ticks {
+  claim result * game_time.seconds_per_tick == if country.ground(tile) is :ford { 120 } else { 30 }
+
   if country.ground(tile) is :ford { ford_ticks } else { lane_ticks }
 }
 
@@ -28,6 +30,11 @@ pub fn Van.new(at: Tile, heading: Direction) -> Van { Van { at, heading } }
 // A parked van sets off only if there's a road that way.
 pub fn Van.steer(edit self, country: Country, direction: Direction) {
   claim @at == old @at and @delay == old @delay
+  claim if old @is_moving or is_road_step(country, @at, @at.toward(direction)) {
+    @is_moving and @next_turn == some(direction)
+  } else {
+    self == old self
+  }
 
   if @is_moving or country.is_road(@at.toward(direction)) {
     @next_turn = direction
@@ -50,6 +57,10 @@ pub fn Van.tick(edit self, country: Country) {
   claim if old @delay > 1 { @at == old @at and @delay == old @delay - 1 }
   claim if @at != old @at { @delay == crossing_time(country, @at) }
 
+  // It goes where it's steered as soon as it can, and stays where it's parked.
+  claim if (old self).due_turn(country) is some(turn) { @at == (old @at).toward(turn) }
+  claim if not old @is_moving { @at == old @at and not @is_moving }
+
   if @delay > 0 { @delay -= 1 }
   if @delay > 0 or not @is_moving { return }
   direction = @way_on(country) else return @stop()
@@ -63,6 +74,16 @@ pub fn Van.tick(edit self, country: Country) {
 
 pub spec fn is_road_step(country: Country, from: Tile, to: Tile) -> Bool {
   (from.x - to.x).abs() + (from.y - to.y).abs() == 1 and country.ground(to) is :lane | :ford
+}
+
+// The way that the player has steered, if there's a road that way and the van is ready to take it.
+pub spec fn Van.due_turn(self, country: Country) -> Direction? {
+  turn = try @next_turn
+  if @is_moving and @delay <= 1 and is_road_step(country, @at, @at.toward(turn)) {
+    turn
+  } else {
+    none
+  }
 }
 
 // The turn that was asked for, or else straight on, or else round the bend. Returns none at a dead
