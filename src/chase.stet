@@ -1,6 +1,6 @@
 // One chase, from start to finish. It knows nothing about the screen or the real clock.
 import ./balloon { Balloon, Stage, fuel_time }
-import ./country { Country, Gate }
+import ./country { Country, Gate, a_step_joins, gates_stay_in_reach, is_road_step }
 import ./forecast { Forecast, Knowledge }
 import ./game_time { Ticks, ticks_per_minute }
 import ./grid { Direction, Point, Tile }
@@ -64,6 +64,12 @@ pub type Chase {
       @balloon.at == field.area.middle() and field.cover is :grass and field.gate is not none
     }
   }
+  // Wherever the van has got to, it can still be driven to every gate.
+  claim @country.has_gates_in_reach_of(@van.at)
+  // So she's never left standing where no road leads.
+  claim if @balloon.stage is not :drifting {
+    @country.fields[@balloon.choice.field].gate is some(gate) and @country.joins(@van.at, gate.lane)
+  }
   // Each track ends where its traveler is now, and hers has a place for every tick in the air.
   claim @flight.last() == some(@balloon.at) and @drive.last() == some(@van.at)
   claim @flight.size == 1 + if @balloon.stage is :down(touchdown) { touchdown } else { @now }
@@ -82,6 +88,7 @@ spec fn Chase.is_van_outside_her_field(self) -> Bool {
 pub fn Chase.new(take setting: Setting) -> Chase {
   proved require setting.balloon.obeys_pilot(setting.country.fields)
   proved require setting.balloon.stage is :drifting
+  proved require setting.country.has_gates_in_reach_of(setting.van_start)
   claim result.now == 0 and result.radio.calls.is_empty() and result.country == setting.country
   claim result.flight == [setting.balloon.at] and result.drive == [setting.van_start]
 
@@ -101,8 +108,7 @@ pub fn Chase.new(take setting: Setting) -> Chase {
 // Once it's at her gate the van stays there, so that a key that's held down can't overshoot it.
 pub fn Chase.steer(edit self, direction: Direction) {
   claim @only_orders_differ(old self) and @radio == old @radio
-  claim if not @is_van_at_gate()
-      and van.is_road_step(@country, @van.at, @van.at.toward(direction)) {
+  claim if not @is_van_at_gate() and is_road_step(@country, @van.at, @van.at.toward(direction)) {
     @van.is_moving and @van.next_turn == some(direction)
   }
 
@@ -179,7 +185,7 @@ pub fn Chase.tick(edit self) {
 
   // The van only moves by driving.
   claim @van.at == old @van.at
-    or (old @van.delay <= 1 and van.is_road_step(@country, old @van.at, @van.at))
+    or (old @van.delay <= 1 and is_road_step(@country, old @van.at, @van.at))
   claim if not old @van.is_moving { @van.at == old @van.at }
   claim if (old @van).due_turn(@country) is some(turn) { @van.at == (old @van.at).toward(turn) }
 
@@ -217,6 +223,8 @@ pub fn Chase.tick(edit self) {
   @now += 1
   @balloon.fly(@country.fields, wind, @now)
   @van.tick(@country)
+  proof a_step_joins(@country, old @van.at, @van.at)
+  proof gates_stay_in_reach(@country, old @van.at, @van.at)
   if @balloon.gate(@country.fields)?.lane == some(@van.at) { @van.stop() }
   if @balloon.stage is :drifting {
     her_level = @radio.level_at(@now)

@@ -1,6 +1,8 @@
 // The countryside that a chase crosses.
+part proofs/country
+
 import graph
-import ./grid { Area, Direction, Tile, columns, rows }
+import ./grid { Area, Direction, Tile, are_side_by_side, columns, rows }
 
 // `field` holds a position in the country's list of fields.
 pub type Ground = hedge | river | lane | ford | field(Size)
@@ -51,5 +53,46 @@ pub fn Country.exits(self, tile: Tile) -> List<Direction> {
 
 // Every tile that can be driven to from this one.
 pub fn Country.roads_from(self, start: Tile) -> Set<Tile> {
-  graph.reachable([start], tile => tile.neighbors().filter(next => @is_road(next)))
+  claim if @is_road(start) {
+    every tile in result { @joins(start, tile) }
+  }
+
+  found = graph.reachable([start], tile => tile.neighbors().filter(next => @is_road(next)))
+  prove if @is_road(start) {
+    every tile in found.keys() { @joins(start, tile) }
+  } by {
+    a_search_finds_joined_tiles(self, start, found.keys(), found.size)
+  }
+
+  found
+}
+
+pub spec fn is_road_step(country: Country, from: Tile, to: Tile) -> Bool {
+  are_side_by_side(from, to) and country.ground(to) is :lane | :ford
+}
+
+pub spec data Route { tiles: List<Tile> }
+
+// It keeps to lanes and fords from end to end, and goes a tile at a time.
+pub spec fn Country.is_route(self, route: Route, from: Tile, to: Tile) -> Bool {
+  route.tiles.first() == some(from)
+    and route.tiles.last() == some(to)
+    and (every tile in route.tiles { @ground(tile) is :lane | :ford })
+    and every at in 1..route.tiles.size { are_side_by_side(route.tiles[at - 1], route.tiles[at]) }
+}
+
+pub spec fn Country.joins(self, from: Tile, to: Tile) -> Bool {
+  any route: Route { @is_route(route, from, to) }
+}
+
+// The gate is on this field's own ground, and opens onto a lane.
+pub spec fn Country.is_gate_of(self, gate: Gate, area: Area) -> Bool {
+  area.has(gate.inside) and are_side_by_side(gate.inside, gate.lane) and @ground(gate.lane) is :lane
+}
+
+// A van that's on this tile is on a road, and can be driven to every gate.
+pub spec fn Country.has_gates_in_reach_of(self, start: Tile) -> Bool {
+  @ground(start) is :lane | :ford and every field in @fields {
+    if field.gate is some(gate) { @is_gate_of(gate, field.area) and @joins(start, gate.lane) }
+  }
 }

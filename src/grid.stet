@@ -27,7 +27,15 @@ pub fn Tile.toward(self, direction: Direction) -> Tile {
   Tile { x: @x + direction.dx, y: @y + direction.dy }
 }
 
-pub fn Tile.neighbors(self) -> List<Tile> { Direction.all.map(direction => @toward(direction)) }
+pub spec fn are_side_by_side(a: Tile, b: Tile) -> Bool {
+  (a.x - b.x).abs() + (a.y - b.y).abs() == 1
+}
+
+pub fn Tile.neighbors(self) -> List<Tile> {
+  claim every neighbor in result { are_side_by_side(self, neighbor) }
+
+  Direction.all.map(direction => @toward(direction))
+}
 
 // Where this tile is in a list that has an item for each, row by row.
 pub fn Tile.index(self) -> Size {
@@ -41,8 +49,14 @@ pub data Area { left: Int, top: Int, width: Int, height: Int }
 
 pub const whole_map = Area { left: 0, top: 0, width: columns, height: rows }
 
+pub spec fn Area.has(self, tile: Tile) -> Bool {
+  @left <= tile.x < @left + @width and @top <= tile.y < @top + @height
+}
+
 // The tiles, row by row.
 pub fn Area.tiles(self) -> List<Tile> {
+  claim every tile in result { @has(tile) }
+
   var tiles = List<Tile>()
   for y in @top..@top + @height {
     for x in @left..@left + @width { tiles.push(Tile { x, y }) }

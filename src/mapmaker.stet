@@ -1,6 +1,6 @@
 // Makes up a stretch of countryside.
 import random { Rng }
-import ./country { Country, Cover, Field, Gate }
+import ./country { Country, Cover, Field, Gate, fields_change_no_route, gates_stay_in_reach }
 import ./grid { Area, Direction, Tile, columns, rows, whole_map }
 import ./lanes
 
@@ -13,6 +13,11 @@ const dry_covers: List<Cover> = [:grass, :grass, :grass, :grass, :grass, :crops,
 
 // Drafts countries until one is worth driving. That usually takes a few.
 pub fn make(edit rng: Rng) -> Country {
+  // Every gate can be driven to from every other.
+  claim every field in result.fields {
+    if field.gate is some(gate) { result.has_gates_in_reach_of(gate.lane) }
+  }
+
   loop {
     var country = Country.new()
     enclose(edit country, whole_map, edit rng)
@@ -89,20 +94,46 @@ fn river_course(edit rng: Rng) -> List<Tile> {
   course
 }
 
-// Gives most clear fields a gate. Every lane that's left is part of the one network by now.
+// Gives most clear fields a gate. Every lane that's left is part of the one network by now, but a
+// gate only goes on a lane that a search finds, so that she can be reached however they were laid.
 fn hang_gates(edit country: Country, edit rng: Rng) {
+  claim every field in country.fields {
+    if field.gate is some(gate) { country.has_gates_in_reach_of(gate.lane) }
+  }
+
+  start = whole_map.tiles().first_where(tile => country.is_road(tile)) else panic("it has lanes")
+  network = country.roads_from(start)
+  spec before = country
   for index in 0..country.fields.size {
-    if country.fields[index].cover.is_clear and rng.chance(0.9) {
-      gate = rng.choice(places_for_gate(country, country.fields[index].area))
-      country.fields[index].gate = gate
+    invariant country.tiles == before.tiles and country.fields.size == before.fields.size
+    invariant every field in country.fields[..index] {
+      if field.gate is some(gate) {
+        before.is_gate_of(gate, field.area) and network.has(gate.lane)
+      }
     }
+
+    country.fields[index].gate = if country.fields[index].cover.is_clear and rng.chance(0.9) {
+      rng.choice(places_for_gate(country, country.fields[index].area, network))
+    } else {
+      none
+    }
+  }
+
+  prove every lane in network { country.joins(start, lane) } by {
+    fields_change_no_route(before, country, start, lane)
+  }
+
+  prove every lane in network { country.has_gates_in_reach_of(lane) } by {
+    gates_stay_in_reach(country, start, lane)
   }
 }
 
-fn places_for_gate(country: Country, area: Area) -> List<Gate> {
+fn places_for_gate(country: Country, area: Area, network: Set<Tile>) -> List<Gate> {
+  claim every gate in result { country.is_gate_of(gate, area) and network.has(gate.lane) }
+
   area.tiles().flat_map(inside => {
     inside.neighbors()
-      .filter(lane => country.ground(lane) is :lane)
+      .filter(lane => country.ground(lane) is :lane and network.has(lane))
       .map(lane => Gate { inside, lane })
   })
 }

@@ -1,4 +1,5 @@
 import random
+import ./sketches
 
 fn country_for(seed: Int) -> Country {
   var rng = random.new(seed)
@@ -61,4 +62,11 @@ test "a country has dead ends, and at least two fords that each lead across" (se
   }
 
   expect whole_map.tiles().any(tile => country.is_road(tile) and country.exits(tile).size == 1)
+}
+
+test "no gate is hung on a lane that's cut off" {
+  var country = sketches.roads("++.++"), rng = random.new(each(0..20))
+  for x in [0, 4] { country.add_field(sketches.plot(x, 1)) }
+  hang_gates(edit country, edit rng)
+  expect country.fields[1].gate is none
 }

@@ -1,5 +1,5 @@
 // The van. It follows its lane round bends by itself, and the player chooses the turns.
-import ./country { Country }
+import ./country { Country, is_road_step }
 import ./game_time { Ticks }
 import ./grid { Direction, Tile }
 
@@ -70,10 +70,6 @@ pub fn Van.tick(edit self, country: Country) {
   @at = @at.toward(direction)
   @heading = direction
   @delay = crossing_time(country, @at)
-}
-
-pub spec fn is_road_step(country: Country, from: Tile, to: Tile) -> Bool {
-  (from.x - to.x).abs() + (from.y - to.y).abs() == 1 and country.ground(to) is :lane | :ford
 }
 
 // The way that the player has steered, if there's a road that way and the van is ready to take it.
