@@ -17,6 +17,8 @@ pub type App {
   pub is_fast: Bool = false,
   pub shows_help: Bool = false,
 }
+  // The forecast on the screen is never out of date.
+  claim @forecast == @chase.forecast()
 
 pub fn App.new(map_number: u32) -> App {
   chase = Chase.new(Setting.new(map_number))

@@ -37,18 +37,35 @@ data Trial { field: Size, track: List<Point> }
 
 // Returns none if no guess leaves her a field to land in.
 pub fn make(fields: [Field], known: Knowledge) -> Forecast? {
+  // It never sends the crew to a field that she couldn't land in.
+  claim if result is some(made) {
+    every chance in made.chances { is_fit_to_land_in(fields, chance.field) }
+  }
+
   trials = guesses.filter_map(guess => fly_trial(fields, known, guess))
   best_guess = try trials.first()
   var counts = Map<Size, Int>()
-  for trial in trials { counts.increment(trial.field) }
+  prove every trial in trials { is_fit_to_land_in(fields, trial.field) }
+  for trial in trials {
+    invariant every field, _ in counts { is_fit_to_land_in(fields, field) }
+
+    counts.increment(trial.field)
+  }
+
   var chances = counts.map((field, count) => Chance { field, percent: 100 * count / trials.size })
+  prove every chance in chances { is_fit_to_land_in(fields, chance.field) }
   chances.sort_by(chance => -chance.percent)
   Forecast { chances, track: best_guess.track, touchdown: known.now + best_guess.track.size }
+}
+
+spec fn is_fit_to_land_in(fields: [Field], index: Int) -> Bool {
+  fields.get(index) is some(field) and field.cover is :grass and field.gate is not none
 }
 
 fn fly_trial(fields: [Field], known: Knowledge, guess: Guess) -> Trial? {
   // She always gets down, whatever the wind. If she didn't, the game would hang here.
   claim terminates
+  claim if result is some(trial) { is_fit_to_land_in(fields, trial.field) }
 
   var time = known.now, track = List<Point>()
   var balloon = try Balloon.aloft(fields, known.position, guessed_wind(known, guess, time))

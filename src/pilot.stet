@@ -7,6 +7,14 @@ import ./wind { Wind }
 // are equally near, she takes the one that's listed first.
 pub fn choose_field(fields: [Field], from: Point, wind: Wind) -> Size? {
   claim if result is some(chosen) { is_best_field(fields, chosen, from, wind) }
+  claim if result is some(chosen) {
+    every field in fields[..chosen] {
+      if is_suitable(field, from, wind) {
+        distance_squared(fields[chosen], from) < distance_squared(field, from)
+      }
+    }
+  }
+
   claim if result is none {
     every field in fields { not is_suitable(field, from, wind) }
   }
@@ -21,7 +29,9 @@ pub fn choose_field(fields: [Field], from: Point, wind: Wind) -> Size? {
 
     invariant every i in 0..index {
       if is_suitable(fields[i], from, wind) {
-        best is not none and best_distance <= distance_squared(fields[i], from)
+        best is some(chosen)
+          and best_distance <= distance_squared(fields[i], from)
+          and (i >= chosen or best_distance < distance_squared(fields[i], from))
       }
     }
 
