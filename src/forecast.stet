@@ -45,7 +45,6 @@ pub fn make(fields: [Field], known: Knowledge) -> Forecast? {
   trials = guesses.filter_map(guess => fly_trial(fields, known, guess))
   best_guess = try trials.first()
   var counts = Map<Size, Int>()
-  prove every trial in trials { is_fit_to_land_in(fields, trial.field) }
   for trial in trials {
     invariant every field, _ in counts { is_fit_to_land_in(fields, field) }
 

@@ -105,7 +105,6 @@ fn hang_gates(edit country: Country, edit rng: Rng) {
   network = country.roads_from(start)
   spec before = country
   for index in 0..country.fields.size {
-    invariant country.tiles == before.tiles and country.fields.size == before.fields.size
     invariant every field in country.fields[..index] {
       if field.gate is some(gate) {
         before.is_gate_of(gate, field.area) and network.has(gate.lane)

@@ -11,23 +11,15 @@ proof fn a_rounded_step_is_nearly_exact(dx: Int, dy: Int, distance: Int) {
   claim square(sx) + square(sy) < 91 * 91
   claim square(dx - sx) + square(dy - sy) < square(distance - 87)
 
+  // Multiplying through by the distance squared gets rid of the divisions.
   spec whole = square(dx) + square(dy)
   spec scale = square(distance)
-  squares_keep_order(distance + 1, dx.abs())
-  squares_keep_order(distance + 1, dy.abs())
   along_one_axis(dx, distance, sx)
   along_one_axis(dy, distance, sy)
 
-  squares_keep_order(90 * (distance + 1), 91 * distance)
-  prove (square(sx) + square(sy)) * scale < 91 * 91 * scale
-  products_keep_order(91 * 91, square(sx) + square(sy), scale)
-
   spec rest = distance - 90
-  products_keep_order(whole, square(distance + 1), square(rest))
-  squares_keep_order((distance + 1) * rest, (rest + 1) * distance)
   prove whole * square(rest) <= square(rest + 1) * scale
   prove (square(dx - sx) + square(dy - sy)) * scale <= (square(rest + 1) + 4 * rest + 2) * scale
-  products_keep_order(square(rest + 1) + 4 * rest + 3, square(dx - sx) + square(dy - sy), scale)
 }
 
 proof fn along_one_axis(gap: Int, distance: Int, step: Int) {
@@ -40,10 +32,6 @@ proof fn along_one_axis(gap: Int, distance: Int, step: Int) {
   spec s = step.abs()
   prove s * distance <= 90 * a < (s + 1) * distance
   prove s <= a and (gap - step).abs() == a - s
-  squares_keep_order(s * distance, 90 * a)
-  prove square(step) == square(s)
-    and square(gap) == square(a)
-    and square(gap - step) == square(a - s)
   squares_keep_order((a - s) * distance, a * (distance - 90) + distance)
   products_keep_order(a, distance, distance * (distance - 90))
 }

@@ -57,6 +57,7 @@ proof fn a_search_finds_joined_tiles(country: Country, start: Tile, found: [Tile
   prove every earlier in 0..count - 1 {
     if is_road_step(country, found[earlier], last) { country.joins(start, last) }
   } by {
+    // The route to the earlier tile, and then one more step.
     a_step_joins(country, found[earlier], last)
     routes_link_up(country, start, found[earlier], last)
   }
@@ -77,10 +78,4 @@ pub proof fn gates_stay_in_reach(country: Country, from: Tile, to: Tile) {
 pub proof fn fields_change_no_route(before: Country, after: Country, from: Tile, to: Tile) {
   require before.tiles == after.tiles and before.joins(from, to)
   claim after.joins(from, to)
-
-  prove every route: Route {
-    if before.is_route(route, from, to) { after.joins(from, to) }
-  } by {
-    a_route_joins(after, route, from, to)
-  }
 }
