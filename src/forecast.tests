@@ -72,6 +72,12 @@ test "the likeliest field is first, and a wind is as likely to veer as to back" 
   }
 }
 
+test "it allows for a wind that's a little slower or faster than reported" {
+  unturned = guesses.filter(guess => guess.turn == 0.0)
+  winds = unturned.map(guess => guessed_wind(knowledge_at(0, 2), guess, 0))
+  expect winds == [56, 52, 60].map(east => Wind { east, south: 0 })
+}
+
 test "if the winds hold, she flies just the course that was forecast" (
   map_number: u32,
   request: Request,

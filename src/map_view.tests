@@ -139,6 +139,13 @@ test "her field is marked, and the result has both tracks from end to end" (map_
   expect field.has_all(during.tiles_with("╳")) and during.tiles_with("╳#()").has_all(field)
   expect flown.has_all(during.tiles_with("•")) and during.tiles_with("•").size > 0
 
+  // Nothing but the van and the balloon hides a road, or her gate.
+  var bare = Picture.of((edit frame) => draw_country(edit frame, chase.country))
+  gate = chase.meeting_gate() else panic("she's down")
+  for tile in whole_map.tiles().filter(each => chase.country.is_road(each) or each == gate.inside) {
+    expect during.at(tile) == bare.at(tile) or during.tiles_with("()[").has(tile)
+  }
+
   // The start, the balloon and the van are drawn over the tracks.
   result = Picture.of((edit frame) => draw_result(edit frame, chase))
   covered = result.tiles_with("G()[")
@@ -146,4 +153,23 @@ test "her field is marked, and the result has both tracks from end to end" (map_
   expect result.tiles_with("●").union(covered) == flown.union(covered)
   lines = result.tiles_with("╋┣┻┗┫┃┛╹┳┏━╺┓╻╸")
   expect lines.union(covered) == driven.union(covered)
+}
+
+test "the van's track joins the tiles that it drove between, and no others" {
+  drive = [(0, 0), (1, 0), (1, 1), (1, 0), (2, 0), (2, 1)].map(((x, y)) => Tile { x, y })
+  picture = Picture.of((edit frame) => draw_drive(edit frame, drive))
+  expect picture.over(Area { left: 0, top: 0, width: 3, height: 2 }) == "╺━┳━┓ " + "  ╹ ╹ "
+}
+
+test "the legend names each mark" {
+  var session = ui.Session.new((21, 6))
+  frame = session.render((edit provider) => with ui.View = edit provider { show_legend() })
+  expect frame.text().trim_end().lines() == [
+    "() balloon  [] van",
+    "▒▒ forecast ∙∙ course",
+    "   clear    #▸ gate",
+    "≡≡ crops    m  sheep",
+    "♣♠ wood     \"  marsh",
+    "━━ lane     ╍╍ ford",
+  ]
 }

@@ -101,8 +101,10 @@ test "the forecast is shaded, and moves as soon as a call is made" {
 fn Game.play(edit self, start: Int) {
   @press(" ")
   @wait(start)
+  var beats = start
   while not @app.chase.has_met() {
-    expect @app.chase.now < 2000
+    beats += 1
+    expect beats < 2000
     if @app.chase.van.delay <= 1 and crew.likeliest_gate(@app.chase) is some(target) {
       @press(if crew.way_to(@app.chase, target) is some(way) { keys_for(way).0 } else { " " })
     }
@@ -139,6 +141,32 @@ test "the clock waits for the first order, and stops for a pause or the help" {
   game.press(resume)
   game.wait(5)
   expect game.app.chase.now == 10
+}
+
+test "any order starts the clock, or ends a pause" {
+  var game = Game.new(7)
+  game.press(each("", " p"))
+  game.press(each("h", " ", "c", "d"))
+  game.wait(2)
+  expect game.app.chase.now == 2
+}
+
+test "the help states the score and the delay" {
+  var game = Game.new(7)
+  game.press("?")
+  expect game.screen().contains("costs 8 points") and game.screen().contains("2:00 later")
+}
+
+test "a van that's early waits at the gate while she comes down, for full marks" {
+  var game = Game.new(2)  // On this map, following the forecast is enough.
+  game.play(start: 0)
+  chase = game.app.chase
+  expect chase.van_arrived_at < chase.now and game.screen().contains("100 / 100")
+
+  // The keys that drive and call do nothing once it's over.
+  finished = copy game.app
+  game.press("hjklcd pf")
+  expect game.app == finished
 }
 
 test "a key that's pressed over the help doesn't spend a call" {
