@@ -78,7 +78,8 @@ pub fn Balloon.fly(edit self, fields: [Field], wind: Wind, now: Ticks) {
   // She stops drifting only when her fuel is gone, or to stay over the map with a field downwind.
   claim if old @stage is :drifting {
     if can_drift_at(fields, wind.carry(old @at), wind) {
-      @at == wind.carry(old @at) and @stage == if now < fuel_time { :drifting } else { :landing }
+      @at == wind.carry(old @at)
+        and @stage == if now < 18 * ticks_per_minute { :drifting } else { :landing }
     } else {
       @at == old @at and @stage is :landing
     }

@@ -191,7 +191,12 @@ pub fn Chase.tick(edit self) {
 
   // Each tile takes its full time, and no longer.
   claim if @van.at != old @van.at { @van.delay == van.crossing_time(@country, @van.at) }
-  claim if old @van.delay > 1 and @now != old @now { @van.delay == old @van.delay - 1 }
+  claim if @van.at == old @van.at and @now != old @now { @van.delay == max(old @van.delay - 1, 0) }
+
+  // An order isn't forgotten while the van is still crossing its tile.
+  claim if old @van.delay > 1 and not @is_van_at_gate() {
+    @van.next_turn == old @van.next_turn and @van.is_moving == old @van.is_moving
+  }
 
   // The reports that are due arrive, and no others.
   claim every level in 0..level_count {

@@ -61,6 +61,14 @@ test "a road is drawn leading just where it leads, and every gate is shown" (map
   expect picture.tiles_with("#") == Set.of(country.fields.filter_map(field => field.gate?.inside))
 }
 
+test "a ford is drawn along its lane" {
+  (sketch, text) = each(("...\n+=+", "╍╍"), (".+.\n.=.\n.+.", "╏~"))
+  expect Picture
+      .of((edit frame) => draw_country(edit frame, sketches.roads(sketch)))
+      .at(Tile { x: 1, y: 1 })
+    == text
+}
+
 test "each kind of field looks as the legend says" {
   (cover, text) =
     each((Cover.grass, "  "), (:crops, "≡≡"), (:sheep, "m "), (:wood, "♣♠"), (:marsh, "\" "))

@@ -211,6 +211,16 @@ test "a window that's too small holds the clock, and a large one is fine" {
   expect game.app.chase.now == 5 and game.screen().contains("q quit")
 }
 
+test "q quits from the game, the help and a window that's too small" {
+  var game = Game.new(7)
+  game.press(each("", "?"))
+  game.session.resize(each((80, 24), (40, 10)))
+  _ = game.screen()
+  expect not game.session.has_quit()
+  game.press("q")
+  expect game.session.has_quit()
+}
+
 test "no keys break the screen or cut its text off" (map_number: u32, choices: List<u8>) {
   var game = Game.new(map_number)
   for choice in choices.first_items(30) {
