@@ -16,9 +16,10 @@
 - She picks her field after 18 minutes, and then flies straight to its middle at about 16 km/h, whatever the wind does. Of two fields that are equally near, she takes the one that the map lists first.
 - Only grass is clear, and not every grass field has a gate.
 - There are four levels, from 300 m to 1,200 m, and she starts at 600 m. The winds change every three minutes.
-- She reports the wind at her level every two minutes, and on reaching a new level. All four levels are reported at launch and every eight minutes.
+- She reports the wind at her level every two minutes, and on reaching a new level. All four levels are reported at launch and every eight minutes. Reports stop once she has picked a field.
 - She refuses a call while another is still to take effect, if it would take her above or below the four levels, or if it couldn't take effect before she picks her field at 18 minutes.
-- The forecast allows for a call as soon as it's made. If no reported wind leads to a field, the panel says that there's no forecast.
+- The forecast allows for a call as soon as it's made. It trusts a report less as it ages, and so tries winds a little to either side of it. If the reported winds lead to no field, the white dots follow the nearest of those that does. If none does, the panel says that there's no forecast.
+- The van starts at the gate of the field that she takes off from.
 - A tile is 250 m. The van takes 30 seconds for a tile of lane, and two minutes for a ford. It stops at a dead end, and at a T-junction if no turn has been chosen.
 - Once she has picked a field, the van stops at its gate and stays there. Having passed that gate earlier counts for nothing.
 - Part of a point is rounded against the player, and the score stops at 0. There's no time limit.
