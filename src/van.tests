@@ -55,3 +55,22 @@ test "a lane takes 30 seconds a tile, and a ford two minutes" {
 
   expect arrivals == [0, 30, 150, 180]
 }
+
+// Starts on this tile facing east, takes all these keys before it can move, and drives until it
+// stops.
+fn parking_place_after_burst(sketch: Str, x: Int, keys: [Direction]) -> (Int, Int) {
+  country = sketches.roads(sketch)
+  var van = Van.new(Tile { x, y: 0 }, :east)
+  for key in keys { van.steer(country, key) }
+  for _ in 0..500 { van.tick(country) }
+  (van.at.x, van.at.y)
+}
+
+test "a quick second key for a turn further on doesn't lose the first" {
+  // It starts just past the side road, or at the dead end.
+  expect parking_place_after_burst(side_road, each(5, 6), [:west, :south]) == (4, 2)
+}
+
+test "a quick second key for a road beside it changes the driver's mind" {
+  expect parking_place_after_burst(side_road, 5, [:west, :east]) == (6, 0)
+}
