@@ -109,8 +109,13 @@ pub fn Chase.new(take setting: Setting) -> Chase {
 pub fn Chase.steer(edit self, direction: Direction) {
   claim @only_orders_differ(old self) and @radio == old @radio
   claim if not @is_van_at_gate() and is_road_step(@country, @van.at, @van.at.toward(direction)) {
-    @van.is_moving and @van.next_turn == some(direction)
+    @van.course(@country) == some(direction)
+  } else {
+    @van.course(@country) == (old @van).course(@country) and @van.is_moving == old @van.is_moving
   }
+
+  // A key for a turn further on is kept for later.
+  claim if @van.is_moving { @van.next_turn == some(direction) }
 
   if not @is_van_at_gate() { @van.steer(@country, direction) }
 }
@@ -187,7 +192,9 @@ pub fn Chase.tick(edit self) {
   claim @van.at == old @van.at
     or (old @van.delay <= 1 and is_road_step(@country, old @van.at, @van.at))
   claim if not old @van.is_moving { @van.at == old @van.at }
-  claim if (old @van).due_turn(@country) is some(turn) { @van.at == (old @van.at).toward(turn) }
+  claim if old @van.delay <= 1 and (old @van).course(@country) is some(way) {
+    @van.at == (old @van.at).toward(way)
+  }
 
   // Each tile takes its full time, and no longer.
   claim if @van.at != old @van.at { @van.delay == van.crossing_time(@country, @van.at) }
@@ -195,7 +202,9 @@ pub fn Chase.tick(edit self) {
 
   // An order isn't forgotten while the van is still crossing its tile.
   claim if old @van.delay > 1 and not @is_van_at_gate() {
-    @van.next_turn == old @van.next_turn and @van.is_moving == old @van.is_moving
+    @van.course(@country) == (old @van).course(@country)
+      and @van.next_turn == old @van.next_turn
+      and @van.is_moving == old @van.is_moving
   }
 
   // The reports that are due arrive, and no others.

@@ -36,6 +36,13 @@ pub fn Van.steer(edit self, country: Country, direction: Direction) {
     self == old self
   }
 
+  // Only a key for another road beside it changes the way that it leaves this tile.
+  claim if is_road_step(country, @at, @at.toward(direction)) {
+    @course(country) == some(direction)
+  } else {
+    @course(country) == (old self).course(country)
+  }
+
   if @is_moving or country.is_road(@at.toward(direction)) {
     @next_turn = direction
     @is_moving = true
@@ -57,8 +64,11 @@ pub fn Van.tick(edit self, country: Country) {
   claim if old @delay > 1 { @at == old @at and @delay == old @delay - 1 }
   claim if @at != old @at { @delay == crossing_time(country, @at) }
 
-  // It goes where it's steered as soon as it can, and stays where it's parked.
-  claim if (old self).due_turn(country) is some(turn) { @at == (old @at).toward(turn) }
+  // It follows its course as soon as it can, and stays where it's parked.
+  claim if (old self).course(country) is some(way) {
+    if old @delay > 1 { @course(country) == some(way) } else { @at == (old @at).toward(way) }
+  }
+
   claim if not old @is_moving { @at == old @at and not @is_moving }
 
   if @delay > 0 { @delay -= 1 }
@@ -72,14 +82,12 @@ pub fn Van.tick(edit self, country: Country) {
   @delay = crossing_time(country, @at)
 }
 
-// The way that the player has steered, if there's a road that way and the van is ready to take it.
-pub spec fn Van.due_turn(self, country: Country) -> Direction? {
-  turn = try @next_turn
-  if @is_moving and @delay <= 1 and is_road_step(country, @at, @at.toward(turn)) {
-    turn
-  } else {
-    none
-  }
+// The way that a moving van is to leave its tile: as it was steered if there's a road that way, or
+// else straight on. It's none at a bend, a dead end or a junction where the player hasn't chosen.
+pub spec fn Van.course(self, country: Country) -> Direction? {
+  if not @is_moving { return none }
+  if @next_turn is some(turn) and is_road_step(country, @at, @at.toward(turn)) { return turn }
+  if is_road_step(country, @at, @at.toward(@heading)) { @heading } else { none }
 }
 
 // The turn that was asked for, or else straight on, or else round the bend. Returns none at a dead
