@@ -21,6 +21,7 @@
 - The forecast allows for a call as soon as it's made. It trusts a report less as it ages, and so tries winds a little to either side of it. If the reported winds lead to no field, the white dots follow the nearest of those that does. If none does, the panel says that there's no forecast.
 - The van starts at the gate of the field that she takes off from.
 - A tile is 250 m. The van takes 30 seconds for a tile of lane, and two minutes for a ford. It stops at a dead end, and at a T-junction if no turn has been chosen.
+- A key toward a road beside the van sets the way that it leaves its tile. Any other key is kept for the next turn that way, and a parked van ignores it. The van keeps one such turn, until it's taken, another key is pressed or the lane bends the opposite way.
 - Once she has picked a field, the van stops at its gate and stays there. Having passed that gate earlier counts for nothing.
 - Part of a point is rounded against the player, and the score stops at 0. There's no time limit.
 - The clock waits for the first order. It also stops for the help, and while the window is too small. Any order ends a pause.

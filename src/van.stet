@@ -15,7 +15,7 @@ pub fn crossing_time(country: Country, tile: Tile) -> Ticks {
 
 pub type Van {
   pub readonly at: Tile,
-  // The way that it last moved.
+  // The way that it faces, which is the way that it last moved unless it has turned to leave.
   pub readonly heading: Direction,
   // The way that the player last steered, until the van gets a chance to go that way.
   pub readonly next_turn: Direction? = none,
@@ -44,6 +44,8 @@ pub fn Van.steer(edit self, country: Country, direction: Direction) {
   }
 
   if @is_moving or country.is_road(@at.toward(direction)) {
+    // A turn that can be taken here is made now, so that this key doesn't replace it.
+    if @next_turn is some(turn) and country.is_road(@at.toward(turn)) { @heading = turn }
     @next_turn = direction
     @is_moving = true
   }
