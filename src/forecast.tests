@@ -98,3 +98,12 @@ test "if the winds hold, she flies just the course that was forecast" (
   expect flown == expected.track and chase.now == expected.touchdown
   expect expected.chances.any(chance => chance.field == chase.balloon.choice.field)
 }
+
+test "it still names her field as she reaches a wind that leads to none" {
+  (east, west) = (Wind { east: 50, south: 0 }, Wind { east: -50, south: 0 })
+  weather = Weather { spells: [[east, east, west, west]] }
+  var chase = Chase.new(Setting { ..sketches.along_one_lane(20), weather })
+  chase.call(:climb)
+  for _ in 0..24 { chase.tick() }
+  expect chase.forecast()?.chances == some([Chance { field: 0, percent: 100 }])
+}
