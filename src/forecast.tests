@@ -107,3 +107,36 @@ test "it still names her field as she reaches a wind that leads to none" {
   for _ in 0..24 { chase.tick() }
   expect chase.forecast()?.chances == some([Chance { field: 0, percent: 100 }])
 }
+
+// In steps of 15 degrees, all the way round.
+type Bearing = Int where 0 <= it < 24
+
+test "if the winds hold, the forecast at each tick around a change of level is her real course" (
+  lower: Bearing,
+  upper: Bearing,
+  request: Request,
+  wait: u8,
+) {
+  var setting = sketches.along_one_lane(12)
+  for x in [3, 6, 9] { setting.country.add_field(plot(x, 1)) }
+  setting.balloon = Balloon.aloft(
+    setting.country.fields, setting.balloon.at, setting.balloon.choice.wind,
+  ) else panic("no field")
+  other = [lower, upper].map(bearing => Wind.blowing(F64(15 * bearing), 9.0))
+  setting.weather = Weather {
+    spells: [[other[0], setting.balloon.choice.wind, other[1], other[1]]],
+  }
+
+  var chase = Chase.new(setting), forecasts = List<(Int, Forecast?)>()
+  call_at = wait % 100
+  while chase.balloon.stage is not :down(_) {
+    if chase.now == call_at { chase.call(request) }
+    if chase.balloon.stage is :drifting and (chase.now - call_at - 24).abs() <= 2 {
+      forecasts.push((chase.now, chase.forecast()))
+    }
+
+    chase.tick()
+  }
+
+  for (made_at, made) in forecasts { expect made?.track == some(copy chase.flight[made_at + 1..]) }
+}
