@@ -8,7 +8,7 @@ import ./country { Field }
 import ./game_time { Ticks, ticks_per_minute }
 import ./grid { Point }
 import ./radio { Radio }
-import ./reports { Reports }
+import ./reports { Report, Reports }
 import ./wind { Wind }
 
 // What the crew knows.
@@ -67,7 +67,7 @@ fn fly_trial(fields: [Field], known: Knowledge, guess: Guess) -> Trial? {
   claim if result is some(trial) { is_fit_to_land_in(fields, trial.field) }
 
   var time = known.now, track = List<Point>()
-  var balloon = try Balloon.aloft(fields, known.position, guessed_wind(known, guess, time))
+  var balloon = try guessed_balloon(fields, known, guess)
   while balloon.stage is not :down(_) {
     invariant balloon.obeys_pilot(fields)
     decreases (
@@ -87,10 +87,23 @@ fn fly_trial(fields: [Field], known: Knowledge, guess: Guess) -> Trial? {
   Trial { field: balloon.choice.field, track }
 }
 
+// Her field in view goes by the wind that last carried her, so it's still the old level's as she
+// reaches a new one. If that report leads to no field, the new level's will have to do.
+fn guessed_balloon(fields: [Field], known: Knowledge, guess: Guess) -> Balloon? {
+  claim if result is some(balloon) { balloon.obeys_pilot(fields) }
+
+  last_report = known.reports.latest[known.radio.level_at(max(known.now - 1, 0))]
+  Balloon.aloft(fields, known.position, guess.wind(last_report, known.now))
+    else Balloon.aloft(fields, known.position, guessed_wind(known, guess, known.now))
+}
+
 fn guessed_wind(known: Knowledge, guess: Guess, time: Ticks) -> Wind {
-  report = known.reports.latest[known.radio.level_at(time)]
-  turn = guess.turn * doubt(time - report.made_at)
-  Wind.blowing(report.wind.bearing() + turn, report.wind.kmh() * guess.pace)
+  guess.wind(known.reports.latest[known.radio.level_at(time)], time)
+}
+
+fn Guess.wind(self, report: Report, time: Ticks) -> Wind {
+  turn = @turn * doubt(time - report.made_at)
+  Wind.blowing(report.wind.bearing() + turn, report.wind.kmh() * @pace)
 }
 
 // How many degrees a report of this age is typically out by.
