@@ -1,4 +1,5 @@
 // These read the map back from the characters that were drawn, as a player would.
+import colors
 import ./crew
 import ./forecast { Chance }
 import ./grid { Area }
@@ -180,4 +181,41 @@ test "the legend names each mark" {
     "♣♠ wood     \"  marsh",
     "━━ lane     ╍╍ ford",
   ]
+}
+
+// The runs that a terminal with these colors ends up showing, row by row.
+fn as_shown(support: colors.ColorSupport, draw: fn(edit Frame)) -> List<List<Run>> {
+  var frame = Frame.new((width, grid.rows)), terminal = tui.Pane.new(width + 1, grid.rows + 1, 0)
+  draw(edit frame)
+  for row in frame.runs() { _ = terminal.push(tui.format_runs(row, support) + "\r\n") }
+  terminal.frame(0).runs()
+}
+
+// The tiles that stand out from the rest when there are no colors.
+fn lit_tiles(chase: Chase) -> Set<Tile> {
+  var lit = Set<Tile>()
+  for y, row in as_shown(:no_color, (edit frame) => draw_chase(edit frame, chase, none)) {
+    var column = 0
+    for run in row {
+      for _ in run.text.chars {
+        if run.style != Style {} { lit.add(Tile { x: column / tile_width, y }) }
+        column += 1
+      }
+    }
+  }
+
+  lit
+}
+
+fn after_touchdown(setting: Setting) -> Chase {
+  var chase = Chase.new(setting)
+  while chase.balloon.stage is not :down(_) { chase.tick() }
+  chase
+}
+
+test "without colors, her gate can be found though the balloon is on top of it" {
+  chase = after_touchdown(Setting.new(343))
+  gate = chase.meeting_gate() else panic("she's down")
+  expect Picture.of((edit frame) => draw_chase(edit frame, chase, none)).at(gate.inside) == "()"
+  expect lit_tiles(chase) == Set.of([gate.lane])
 }
