@@ -1,5 +1,6 @@
 // These read the map back from the characters that were drawn, as a player would.
 import colors
+import ./balloon { Balloon }
 import ./crew
 import ./forecast { Chance }
 import ./grid { Area }
@@ -218,4 +219,20 @@ test "without colors, her gate can be found though the balloon is on top of it" 
   gate = chase.meeting_gate() else panic("she's down")
   expect Picture.of((edit frame) => draw_chase(edit frame, chase, none)).at(gate.inside) == "()"
   expect lit_tiles(chase) == Set.of([gate.lane])
+}
+
+test "without colors, just the lane outside her gate stands out, wherever that gate is" {
+  area = Area { left: 2, top: 2, width: each(2..5), height: each(2..5) }
+  var setting = sketches.along_one_lane(8)
+  setting.country = sketches.roads("++++++++\n".repeat(8))
+  setting.country.add_field(Field { area, cover: :grass })
+  for inside in area.tiles() {
+    for lane in inside.neighbors().filter(tile => setting.country.is_road(tile)) {
+      setting.country.fields[0].gate = Gate { inside, lane }
+      start = Point { ..area.middle(), x: 0 }
+      setting.balloon = Balloon.aloft(setting.country.fields, start, setting.balloon.choice.wind)
+        else panic("no field")
+      expect lit_tiles(after_touchdown(setting)) == Set.of([lane])
+    }
+  }
 }
