@@ -113,11 +113,10 @@ fn draw_meeting_place(edit frame: Frame, chase: Chase) {
   }
 
   paint(edit frame, gate.inside, look(gate_text(gate), palette.black, palette.white))
-  paint(
-    edit frame,
-    gate.lane,
-    look(ground_look(chase.country, gate.lane).text, palette.black, palette.white),
-  )
+
+  // The balloon may hide the gate, so its lane is lit in reverse video, which needs no colors.
+  lit = Style { color: palette.white, background: palette.black, reverse: true }
+  paint(edit frame, gate.lane, Look { ..ground_look(chase.country, gate.lane), style: lit })
 }
 
 // Marks the tiles under a flight, but leaves the roads and gates plain to see.
