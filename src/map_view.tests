@@ -236,3 +236,19 @@ test "without colors, just the lane outside her gate stands out, wherever that g
     }
   }
 }
+
+// The characters that can't be seen on such a terminal, since they're the color of what's behind.
+fn invisible_marks(support: colors.ColorSupport, draw: fn(edit Frame)) -> Set<Char> {
+  var marks = Set<Char>()
+  for row in as_shown(support, draw) {
+    for run in row.filter(each => each.style.color == each.style.background) {
+      marks.extend(run.text.char_list().filter(mark => mark != ' '))
+    }
+  }
+
+  marks
+}
+
+test "with 16 colors, a hedge doesn't look like clear grass" {
+  expect invisible_marks(:ansi16, (edit frame) => draw_country(edit frame, Country.new())) == Set()
+}
