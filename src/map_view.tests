@@ -252,3 +252,25 @@ fn invisible_marks(support: colors.ColorSupport, draw: fn(edit Frame)) -> Set<Ch
 test "with 16 colors, a hedge doesn't look like clear grass" {
   expect invisible_marks(:ansi16, (edit frame) => draw_country(edit frame, Country.new())) == Set()
 }
+
+test "every mark on the map and the result can be seen, with 16 colors or 256" (map_number: u32) {
+  at_launch = Chase.new(Setting.new(map_number))
+  var landed = after_touchdown(Setting.new(map_number))
+  gate = landed.meeting_gate() else panic("she's down")
+  while not landed.has_met() {
+    if landed.van.delay <= 1 and crew.way_to(landed, gate.lane) is some(way) { landed.steer(way) }
+    landed.tick()
+  }
+
+  for support in [colors.ColorSupport.ansi16, :ansi256] {
+    invisible = [
+      invisible_marks(
+        support,
+        (edit frame) => draw_chase(edit frame, at_launch, at_launch.forecast()),
+      ),
+      invisible_marks(support, (edit frame) => draw_chase(edit frame, landed, none)),
+      invisible_marks(support, (edit frame) => draw_result(edit frame, landed)),
+    ]
+    expect Set.of(invisible.flat_map(marks => marks.keys())) == Set()
+  }
+}
