@@ -29,7 +29,7 @@ table cover_look(cover: Cover) -> Look {
 
 fn ground_look(country: Country, tile: Tile) -> Look {
   match country.ground(tile) {
-    :hedge => look("::", palette.wood, palette.hedge)
+    :hedge => look("::", palette.twigs, palette.hedge)
     :river => look("~~", palette.ripples, palette.water)
     :lane => look(road_text(country.exits(tile)), palette.lane, palette.hedge)
     :ford => look(ford_text(country.exits(tile)), palette.white, palette.water)
@@ -109,7 +109,7 @@ fn draw_balloon(edit frame: Frame, at: Point) {
 fn draw_meeting_place(edit frame: Frame, chase: Chase) {
   gate = chase.meeting_gate() else return
   for tile in chase.country.fields[chase.balloon.choice.field].area.tiles() {
-    paint(edit frame, tile, look("╳╳", palette.balloon, palette.chosen_field))
+    paint(edit frame, tile, look("╳╳", palette.crosses, palette.chosen_field))
   }
 
   paint(edit frame, gate.inside, look(gate_text(gate), palette.black, palette.white))
