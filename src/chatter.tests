@@ -70,3 +70,8 @@ test "she only calls it perfect if she didn't wait at all" {
 
   expect chase.wait() == wait and latest(chase).contains(words)
 }
+
+test "if she's called once she's down, she says that she's on the ground" {
+  lines = transcript(sketches.along_one_lane(8), [(200, :climb)])
+  expect lines.last() == "16:40 I'm on the ground already. Just come and get me!"
+}
