@@ -75,3 +75,20 @@ test "if she's called once she's down, she says that she's on the ground" {
   lines = transcript(sketches.along_one_lane(8), [(200, :climb)])
   expect lines.last() == "16:40 I'm on the ground already. Just come and get me!"
 }
+
+test "whenever she's called, she speaks from the ground just if that's where she is" {
+  var chase = Chase.new(sketches.along_one_lane(each(8, 20)))
+  request = each(Request.all)
+  is_calling_always = each(false, true)
+  for _ in 0..400 {
+    var called = copy chase
+    called.call(request)
+    for line in [latest(chase), latest(called)] {
+      is_from_ground = line.contains("I'm down") or line.contains("on the ground")
+      expect is_from_ground == (chase.balloon.stage is :down(_))
+    }
+
+    if is_calling_always { chase = called }
+    chase.tick()
+  }
+}
