@@ -18,6 +18,8 @@ pub fn latest(chase: Chase) -> Text {
     :launched => "I'm low on fuel already. Be at the gate when I land, won't you?"
     :agreed(call) =>
       "Will do. I'll be at {weather.height(call.level)} m in {game_time.format(radio.delay)}."
+    :refused(_) if chase.balloon.stage is :down(_) =>
+      "I'm on the ground already. Just come and get me!"
     :refused(refusal) => excuse(refusal)
     :leveled(level) => "Level at {weather.height(level)} m."
     :wind_shifted(wind) =>
