@@ -43,9 +43,10 @@ pub fn Van.steer(edit self, country: Country, direction: Direction) {
     @course(country) == (old self).course(country)
   }
 
-  if @is_moving or country.is_road(@at.toward(direction)) {
+  exits = country.exits(@at)
+  if @is_moving or exits.has(direction) {
     // A turn that can be taken here is made now, so that this key doesn't replace it.
-    if @next_turn is some(turn) and country.is_road(@at.toward(turn)) { @heading = turn }
+    if @next_turn is some(turn) and exits.has(turn) { @heading = turn }
     @next_turn = direction
     @is_moving = true
   }
