@@ -90,6 +90,8 @@ pub fn Chase.new(take setting: Setting) -> Chase {
   proved require setting.balloon.stage is :drifting
   proved require setting.country.has_gates_in_reach_of(setting.van_start)
   claim result.now == 0 and result.radio.calls.is_empty() and result.country == setting.country
+  claim result.weather == setting.weather and result.balloon == setting.balloon
+  claim result.radio == Radio.new() and not result.van.is_moving and result.van.delay == 0
   claim result.flight == [setting.balloon.at] and result.drive == [setting.van_start]
 
   Setting { country, weather, balloon, van_start } = take setting
@@ -296,6 +298,10 @@ pub fn Chase.wait(self) -> Ticks {
 
 // There's nothing to forecast once she has picked a field.
 pub fn Chase.forecast(self) -> Forecast? {
+  claim if result is some(made) {
+    every chance in made.chances { forecast.is_fit_to_land_in(@country.fields, chance.field) }
+  }
+
   if @balloon.stage is not :drifting { return none }
   known = Knowledge { now: @now, position: @balloon.at, radio: @radio, reports: @reports }
   forecast.make(@country.fields, known)

@@ -57,7 +57,7 @@ pub fn make(fields: [Field], known: Knowledge) -> Forecast? {
   Forecast { chances, track: best_guess.track, touchdown: known.now + best_guess.track.size }
 }
 
-spec fn is_fit_to_land_in(fields: [Field], index: Int) -> Bool {
+pub spec fn is_fit_to_land_in(fields: [Field], index: Int) -> Bool {
   fields.get(index) is some(field) and field.cover is :grass and field.gate is not none
 }
 

@@ -7,14 +7,6 @@ import ./wind { Wind }
 // are equally near, she takes the one that's listed first.
 pub fn choose_field(fields: [Field], from: Point, wind: Wind) -> Size? {
   claim if result is some(chosen) { is_best_field(fields, chosen, from, wind) }
-  claim if result is some(chosen) {
-    every field in fields[..chosen] {
-      if is_suitable(field, from, wind) {
-        distance_squared(fields[chosen], from) < distance_squared(field, from)
-      }
-    }
-  }
-
   claim if result is none {
     every field in fields { not is_suitable(field, from, wind) }
   }
@@ -49,13 +41,18 @@ pub fn choose_field(fields: [Field], from: Point, wind: Wind) -> Size? {
   best
 }
 
-// The spec's rule: this field is clear, gated and downwind, and no other such field is nearer.
+// The spec's rule: this field is clear, gated and downwind, and no other such field is nearer. Nor
+// is one that's listed before it just as near.
 pub spec fn is_best_field(fields: [Field], chosen: Int, from: Point, wind: Wind) -> Bool {
-  0 <= chosen < fields.size and is_suitable(fields[chosen], from, wind) and every field in fields {
-    if is_suitable(field, from, wind) {
-      distance_squared(fields[chosen], from) <= distance_squared(field, from)
+  0 <= chosen < fields.size
+    and is_suitable(fields[chosen], from, wind)
+    and every index, field in fields {
+      if is_suitable(field, from, wind) {
+        distance_squared(fields[chosen], from) <= distance_squared(field, from)
+          and (index >= chosen
+            or distance_squared(fields[chosen], from) < distance_squared(field, from))
+      }
     }
-  }
 }
 
 pub spec fn is_suitable(field: Field, from: Point, wind: Wind) -> Bool {

@@ -19,7 +19,13 @@ pub type Radio { pub readonly calls: List<Call> = [] }
   // Nobody gets a fourth call.
   claim @calls.size <= 3
 
-pub fn Radio.new() -> Radio { Radio {} }
+pub fn Radio.new() -> Radio {
+  // Until she's called she stays at 600 m.
+  claim result.calls.is_empty()
+  claim every time: Ticks { weather.height(result.level_at(time)) == 600 }
+
+  Radio {}
+}
 
 pub fn Radio.calls_left(self) -> Size { call_allowance - @calls.size }
 
