@@ -2,7 +2,9 @@
 
 ## Open questions about the spec
 - **How wide is "downwind"?** The spec doesn't say. Here a field is downwind if its middle is within 45° of the wind that is carrying her, and "nearest" is measured to that middle.
-- **What if there would be no such field?** She never lets that happen. If drifting on would take her off the map, or leave no suitable field downwind, she picks her field there and then, with fuel to spare. A radio call that hasn't taken effect by then lapses, and stays spent.
+- **What if there would be no such field?** She never lets that happen. If drifting on would take her off the map, or leave no suitable field downwind, she picks her field there and then, with fuel to spare. A radio call that hasn't taken effect by then lapses, and stays spent, though the spec says that each call takes effect. It could be given back, or she could hold on for it. Her field is then downwind by the wind that last carried her, so if a new wind is what stopped her, the field can be across that wind or, rarely, upwind.
+- **Should she go with the wind all the way down?** The spec's balloon travels with the wind, but once she has picked a field she flies straight to it, whatever the wind does. That takes over five minutes in about two chases in five, with the fuel gauge empty, and in about one in ten she sets off more than 45° from the wind that's then blowing. The alternative is to drift until she's close to a field, which would leave the van less time to get there.
+- **Should full marks be possible without knowing the weather?** A map is dealt if a crew that knew the winds in advance could be at her gate with a minute in hand. Following the forecast may not be enough. The alternative is to deal only maps where it is.
 
 ## Rules that must always hold
 1. She lands in the nearest clear field downwind that has a gate, and never in crops, woods, water or among livestock.

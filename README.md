@@ -6,7 +6,7 @@ Race a van along country lanes to meet a hot-air balloon that travels with the w
     tmp/main             # a random map
     tmp/main --map 12    # the same lanes and winds every time
 
-It needs a UTF-8 terminal of at least 80 by 24. A chase takes under a minute.
+It needs a UTF-8 terminal of at least 80 by 24. A chase takes up to about a minute.
 
 | Key | What it does |
 |-|-|
@@ -17,7 +17,7 @@ It needs a UTF-8 terminal of at least 80 by 24. A chase takes under a minute.
 | `n`, `r` | New map, or retry this one, whenever the clock is stopped |
 | `?`, `q` | Help, quit |
 
-Shaded fields are where she may land, and white dots are her course if the reported winds hold. They won't. If the forecast is somewhere that you can't reach in time, use the radio. Every map can be played for full marks.
+Shaded fields are where she may land, and white dots are her course if the reported winds hold. They won't. If the forecast is somewhere that you can't reach in time, use the radio. Every map can be played for full marks, though it may take a retry to learn its winds.
 
 ## What's proved
 - **Her field.** She only lands in the middle of a clear field that has a gate, and no such field was nearer and downwind when she picked it. A tie goes to the one that's listed first. Downwind is by the wind that last carried her, and she never changes her mind.
@@ -26,22 +26,23 @@ Shaded fields are where she may land, and white dots are her course if the repor
 - **Her landing.** Each tick then takes her under 23 m, and about 22 m nearer to her field, until she's within a step of it and touches down. So she always gets down.
 - **The reports.** Each is a wind that has really blown at that height. While she drifts, they arrive for her level every two minutes and when she reaches it, and for all levels every eight minutes. None arrives at any other time.
 - **The forecast.** It depends on the reports, the calls, the map, the time and her position, and never on the real weather. It only names clear fields that have gates, and the one that the game keeps for the screen is never out of date.
-- **The radio.** There are at most three calls. Each moves her one level from exactly two minutes later, unless she has picked a field by then. A call that the rules allow is never refused, and one that's refused costs nothing.
-- **The van.** It moves a tile at a time, only onto a lane or a ford, and stays at least 30 seconds on a lane that it drives onto, or two minutes on a ford. If it's steered toward a road beside it, it goes there as soon as that time is up. It stays where it's parked, and can't leave her gate once she has picked the field.
+- **The radio.** She stays at 600 m until she's called, and there are at most three calls. Each moves her one level from exactly two minutes later, unless she has picked a field by then. A call that the rules allow is never refused, and one that's refused costs nothing.
+- **The van.** It moves a tile at a time, only onto a lane or a ford, and stays at least 30 seconds on a lane that it drives onto, or two minutes on a ford. If it's steered toward a road beside it, it goes there as soon as that time is up, unless it's stopped or steered toward another road beside it first. It stays where it's parked, and can't leave her gate once she has picked the field.
 - **The tracks.** Hers has her position at each tick up to her touchdown, and the van's has each tile that it moved to.
 - **The score.** The clock runs until she's down and the van is at her gate. Her wait is the time from her touchdown until the van arrived, or nothing if it was early. That costs 8 points a minute, rounded against you and stopping at 0. Only no wait at all scores 100, and a longer wait never scores more.
 
 ## Where the proofs stop
-- They end at the game's state. Nothing about the keys, the real-time pace or the screen is proved.
+- They end at the game's state. Nothing about the keys, which order each one gives, the real-time pace or the screen is proved.
+- They don't say that the forecast is any good, or that there is one.
 - They go by the map's list of fields. That a clear field's tiles are all grass, with no river or lane across them, is only tested.
 - They don't rule out a panic, or show that the search for a map ends.
-- They share a few small functions with the code, which are only tested: a field's middle, how a wind carries her, which way is north, what's on a tile, and which wind blows when. So is the level that she starts at.
+- They share a few small functions with the code, which are only tested: a field's middle, how a wind carries her, the height of each level, which way is north, what's on a tile, and which wind blows when.
 
 ## What's only tested
 - On generated maps: that all the roads join up, that there are fords and dead ends, that she's down within the hour, and that full marks are possible. The last is also checked as each map is made.
 - How the van follows bends, keeps an early turn for later, and stops at a junction or a dead end.
 - The forecast's chances: that they spread wider as a report ages, and that she flies the forecast course if the winds hold.
-- The keys, what she says, and what the screen shows: roads, gates, shading, winds, fuel, both tracks and the result. That includes that it doesn't give away an unreported wind, or the field that she has in view. Its colors aren't checked.
+- The keys, what she says, and what the screen shows: roads, gates, shading, winds, fuel, both tracks and the result. That includes that it doesn't give away an unreported wind, or the field that she has in view. Of its colors, the tests only check that no mark on the map is the color of its background, with 16 or 256 of them, and that the lane outside her gate stands out with none.
 
 ## The code
 src/chase.stet ties the rules together, and knows nothing about the screen. src/setting.stet makes up the country and the weather, and src/view.stet has the screen and the keys. src/proofs has the lemmas about roads and about her way down.
