@@ -286,3 +286,38 @@ test "the screen doesn't give away a wind that hasn't been reported" (map_number
 
   expect real.balloon.stage is not :drifting or picture_of(real) != picture_of(other)
 }
+
+// Leaves the van parked until the clock shows this time.
+fn Game.wait_until(edit self, clock: Str) {
+  @press(" ")
+  while game_time.format(@app.chase.now) != clock {
+    expect @app.is_clock_running() and @app.chase.now < 60 * game_time.ticks_per_minute
+    @wait(1)
+  }
+}
+
+fn Game.expect_shown(edit self, texts: [Str]) {
+  screen = @screen()
+  for text in texts { expect screen.contains(text) }
+}
+
+// Leaves the van parked until she's down, and then drives to her gate and reads the result.
+fn Game.expect_result(edit self, landed_at: Str, calls: Int) {
+  while @app.chase.balloon.stage is not :down(_) { @wait(1) }
+  @play(start: 0)
+  @expect_shown(["Landed at{landed_at.pad_start(12)}", "Radio calls         {calls}"])
+}
+
+test "a call is given back if she picks her field before it's due" {
+  var game = Game.new(76)
+  game.wait_until("11:00")
+  game.press("c")
+  game.wait_until("12:20")
+  game.expect_shown(["CALLS ● ● ○"])
+  game.wait_until("12:25")
+  game.expect_shown([
+    "CALLS ● ● ●",
+    "Pilot: Forget that call! There's nowhere further on, so I'm taking this field.",
+  ])
+  game.expect_result(landed_at: "13:00", calls: 0)
+}
