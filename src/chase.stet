@@ -182,7 +182,16 @@ pub fn Chase.tick(edit self) {
   spec real_wind = (old @weather).wind_at((old @radio).level_at(old @now), old @now)
   claim @balloon == (old @balloon).flown(@country.fields, real_wind, @now)
 
-  claim @radio == old @radio and @country == old @country and @weather == old @weather
+  // As she picks her field, the calls that stay spent are just those that she has acted on. This
+  // last tick was flown at the height that she was at when it began.
+  claim if old @balloon.stage is :drifting and @balloon.stage is not :drifting {
+    @radio.calls
+      == (old @radio).calls.filter(call => radio.has_two_minutes_passed(call.made_at, old @now))
+  } else {
+    @radio == old @radio
+  }
+
+  claim @country == old @country and @weather == old @weather
 
   // The clock runs until they meet, and her touchdown is on that clock.
   claim if (old self).has_met() { self == old self } else { @now == old @now + 1 }

@@ -156,3 +156,48 @@ test "a call lapses if she runs out of fields before it takes effect" {
   chase.run_until(200)
   expect chase.news == :landed and chase.radio.calls_left() == 2
 }
+
+// Makes each call at its time, beside a second balloon that's flown with no radio to give any back.
+fn expect_spent_calls_took_effect(setting: Setting, calls: [(Int, Request)]) {
+  var chase = Chase.new(setting), model = copy setting.balloon, level = 1
+  var agreed = List<(Int, Request)>(), acted_on = List<(Int, Request)>()
+  while model.stage is not :down(_) {
+    now = chase.now
+    for call in calls.filter(call => call.0 == now) {
+      chase.call(call.1)
+      if chase.news is :agreed(_) { agreed.push(call) }
+    }
+
+    was_drifting = model.stage is :drifting
+    if was_drifting and agreed.first_where(call => call.0 + 24 == now) is some(due) {
+      level += if due.1 is :climb { 1 } else { -1 }
+      acted_on.push(due)
+    }
+
+    model.fly(setting.country.fields, setting.weather.wind_at(level, now), now + 1)
+    chase.tick()
+    expect chase.balloon == model and agreed.size <= 3
+
+    spent = chase.radio.calls.map(call => (Int(call.made_at), call.request))
+    expect spent == if model.stage is :drifting { agreed } else { acted_on }
+  }
+}
+
+test "the calls that stay spent are those that took effect, whenever the last is made" {
+  // On these maps she can run out of fields, which few calls at random would meet.
+  setting = Setting.new(each(0, 4, 58, 76))
+  earlier = [(0, Request.climb), (24, :descend)][..each(0..=2)]
+  request = each(Request.all)
+  for time in 48..fuel_time {
+    // The later calls would use one that had been given back.
+    later = [time, time + 24, time + 48].map(at => (at, request))
+    expect_spent_calls_took_effect(setting, earlier + later)
+  }
+}
+
+test "the calls that stay spent are those that took effect, on any map" (
+  map_number: u32,
+  calls: [(u8, Request); 6],
+) {
+  expect_spent_calls_took_effect(Setting.new(map_number), calls.map(call => (Int(call.0), call.1)))
+}
