@@ -20,6 +20,7 @@ pub type News =
   | wind_shifted(Wind)
   | low_on_fuel
   | out_of_fields
+  | call_given_back
   | landed
 
 pub type Chase {
@@ -30,6 +31,8 @@ pub type Chase {
   pub readonly balloon: Balloon,
   pub readonly van: Van,
   pub readonly radio: Radio = Radio.new(),
+  // How many calls she has agreed to, including any that was given back.
+  calls_agreed: Size = 0,
   pub readonly reports: Reports,
   pub readonly news: News = :launched,
   // Where the balloon has been at each tick of its flight, and each tile that the van has been on.
@@ -53,6 +56,9 @@ pub type Chase {
   claim if @balloon.stage is :drifting {
     @now - @reports.latest[@radio.level_at(@now)].made_at <= @now % (2 * ticks_per_minute)
   }
+  // A call that's given back never buys a fourth.
+  claim @calls_agreed <= 3
+  claim if @balloon.stage is :drifting { @calls_agreed == @radio.calls.size }
   claim if @balloon.stage is :down(touchdown) { touchdown <= @now }
   // She has picked a field by the time that the fuel gauge is empty.
   claim if @balloon.stage is :drifting { @now < 18 * ticks_per_minute }
@@ -168,6 +174,7 @@ pub fn Chase.call(edit self, request: Request) {
     return
   }
 
+  @calls_agreed += 1
   @news = :agreed(@radio.calls[@radio.calls.size - 1])
 }
 
@@ -254,6 +261,8 @@ pub fn Chase.tick(edit self) {
   if @balloon.stage is :drifting {
     her_level = @radio.level_at(@now)
     @reports.listen(@weather, @now, her_level, is_new_level: her_level != level)
+  } else if stage is :drifting {
+    @radio.give_back_unused(@now)
   }
 
   if stage is not :down(_) { @flight.push(@balloon.at) }
@@ -272,6 +281,7 @@ fn Chase.news_since(self, stage: Stage, level: Level, reported: Wind) -> News? {
   match (stage, @balloon.stage) {
     (:drifting, :drifting) if new_level != level => :leveled(new_level)
     (:drifting, :drifting) if latest != reported and not is_answering => :wind_shifted(latest)
+    (:drifting, :landing) if @radio.calls.size < @calls_agreed => :call_given_back
     (:drifting, :landing) => if @now >= fuel_time { :low_on_fuel } else { :out_of_fields }
     (:landing, :down(_)) => :landed
     else => none

@@ -147,14 +147,14 @@ test "the van stops at the gate that she has picked, even with a key held down" 
   expect chase.has_met() and chase.van_arrived_at < chase.now - 6
 }
 
-test "a call lapses if she runs out of fields before it takes effect" {
+test "a call is given back if she runs out of fields before it takes effect" {
   var chase = chase_along_one_lane()
   chase.run_until(150)
   chase.call(:climb)
   chase.run_until(160)
-  expect chase.news == :out_of_fields
+  expect chase.news == :call_given_back
   chase.run_until(200)
-  expect chase.news == :landed and chase.radio.calls_left() == 2
+  expect chase.news == :landed and chase.radio.calls_left() == 3
 }
 
 // Makes each call at its time, beside a second balloon that's flown with no radio to give any back.

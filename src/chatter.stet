@@ -26,6 +26,7 @@ pub fn latest(chase: Chase) -> Text {
       "The wind's shifting. I'm making {wind.kmh().to_fixed(0)} km/h to the {compass.point(wind)}."
     :low_on_fuel => "That's my reserve. I've picked a field, so meet me at its gate."
     :out_of_fields => "There's nowhere to land further on, so I'm taking this field now!"
+    :call_given_back => "Forget that call! There's nowhere further on, so I'm taking this field."
     :landed => "I'm down, and standing in a field. Where are you?"
   }
 }

@@ -92,3 +92,16 @@ test "whenever she's called, she speaks from the ground just if that's where she
     chase.tick()
   }
 }
+
+test "she says to forget a call that's given back, unless she can see the van at her gate" {
+  (is_at_gate, words) = each((false, "Forget that call!"), (true, "I can see you at the gate."))
+  var chase = Chase.new(sketches.along_one_lane(8))
+  if is_at_gate { chase.steer(:east) }
+  while chase.balloon.stage is :drifting {
+    if chase.now == 45 { chase.brake() }
+    if chase.now == 150 { chase.call(:climb) }
+    chase.tick()
+  }
+
+  expect latest(chase).starts_with(words) and chase.radio.calls_left() == 3
+}

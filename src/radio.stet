@@ -70,6 +70,14 @@ pub fn Radio.call(edit self, request: Request, now: Ticks, deadline: Ticks) {
   @calls.push(Call { made_at: now, request, level })
 }
 
+// She picks her field at `now`, so she'll never act on a call that's due then or later.
+pub fn Radio.give_back_unused(edit self, now: Ticks) {
+  // That doesn't change any height that she has flown at.
+  claim every time in 0..now { @level_at(time) == (old self).level_at(time) }
+
+  @calls.retain(call => call.made_at + delay < now)
+}
+
 pub spec fn Radio.allows(self, request: Request, now: Ticks, deadline: Ticks) -> Bool {
   @calls.size < 3
     and @calls.all(call => has_two_minutes_passed(call.made_at, now))

@@ -321,3 +321,61 @@ test "a call is given back if she picks her field before it's due" {
   ])
   game.expect_result(landed_at: "13:00", calls: 0)
 }
+
+test "a call that's given back can't be made again" {
+  var game = Game.new(76)
+  game.wait_until("11:00")
+  game.press("c")
+  game.wait_until("12:30")
+  game.press("d")
+  game.expect_shown(["CALLS ● ● ●", "Too late for that. I'm thinking about the landing."])
+  game.expect_result(landed_at: "13:00", calls: 0)
+}
+
+test "only the call that she hasn't acted on is given back" {
+  var game = Game.new(0)
+  game.press("c")
+  game.wait_until("11:00")
+  game.press("d")
+  game.wait_until("11:05")
+  game.expect_shown(["CALLS ● ○ ○", "FUEL"])
+  game.wait_until("11:10")
+  game.expect_shown(["CALLS ● ● ○", "LANDING"])
+  game.expect_result(landed_at: "27:20", calls: 1)
+}
+
+test "a call is given back if she picks her field just as it's due" {
+  var game = Game.new(58)
+  game.wait_until("13:05")
+  game.press("c")
+  game.wait_until("15:00")
+  game.expect_shown(["CALLS ● ● ○", "FUEL"])
+  game.wait_until("15:05")
+  game.expect_shown(["CALLS ● ● ●", "Forget that call!"])
+  game.expect_result(landed_at: "25:30", calls: 0)
+}
+
+test "a call that's due a tick before she would have picked stays spent" {
+  var game = Game.new(58)
+  game.wait_until("13:00")
+  game.press("c")
+  game.wait_until("17:55")
+  game.expect_shown(["FUEL"])
+  game.wait_until("18:00")
+  game.expect_shown(["CALLS ● ● ○", "That's my reserve."])
+  game.expect_result(landed_at: "26:15", calls: 1)
+}
+
+test "a call stays spent if its new wind is what stops her" {
+  var game = Game.new(4)
+  game.wait_until("12:00")
+  game.press("c")
+  game.wait_until("14:00")
+  game.expect_shown(["Level at 900 m."])
+  game.wait_until("14:05")
+  game.expect_shown([
+    "CALLS ● ● ○",
+    "There's nowhere to land further on, so I'm taking this field now!",
+  ])
+  game.expect_result(landed_at: "25:55", calls: 1)
+}
