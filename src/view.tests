@@ -379,3 +379,30 @@ test "a call stays spent if its new wind is what stops her" {
   ])
   game.expect_result(landed_at: "25:55", calls: 1)
 }
+
+// Opens the help, and checks that all of it shows, with nothing but blank screen on either side.
+fn Game.expect_clean_help(edit self, size: (Int, Int)) {
+  @session.resize(size)
+  @press("?")
+  frame = @session.render((edit provider) => with ui.View = edit provider { show(edit @app) })
+  screen = frame.text()
+  lines = screen.lines()
+  top = lines.find_where(line => line.contains("╭")) else panic("the help has no top")
+  bottom = lines.find_where(line => line.contains("╰")) else panic("the help has no bottom")
+  expect lines[top + 1].contains("Your pilot is low on fuel") and not screen.contains("…")
+  expect lines[bottom - 1].contains("Press Enter to see the map")
+
+  runs = frame.runs()
+  for row in top..=bottom {
+    marks = lines[row].trim().char_list()
+    expect ["╭╮", "││", "╰╯"].has("{marks[0]}{marks[marks.size - 1]}")
+
+    // Grass has no mark, only a color.
+    expect runs[row].all(run => run.style.background is :usual and not run.style.reverse)
+  }
+}
+
+test "nothing of the map or the panel shows beside the help" {
+  var game = Game.new(12)
+  game.expect_clean_help(each((80, 24), (120, 40)))
+}
