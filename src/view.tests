@@ -406,3 +406,27 @@ test "nothing of the map or the panel shows beside the help" {
   var game = Game.new(12)
   game.expect_clean_help(each((80, 24), (120, 40)))
 }
+
+test "nothing shows beside the help in any size of window, at any stage of a chase" (
+  map_number: u32,
+  spare_columns: u8,
+  spare_rows: u8,
+  time: u16,
+) {
+  var game = Game.new(map_number)
+  for _ in 0..time % 600 {
+    if game.app.chase.meeting_gate() is some(gate)
+        and crew.way_to(game.app.chase, gate.lane) is some(way) {
+      game.app.steer(way)
+    }
+
+    game.app.tick()
+  }
+
+  game.expect_clean_help((80 + Int(spare_columns), 24 + Int(spare_rows)))
+}
+
+test "nothing shows beside the help, however the margins are rounded" {
+  var game = Game.new(12)
+  game.expect_clean_help((each(80..=85), each(24..=27)))
+}
