@@ -30,4 +30,5 @@
 - Once she has picked a field, the van stops at its gate and stays there. Having passed that gate earlier counts for nothing.
 - Part of a point is rounded against the player, and the score stops at 0. There's no time limit.
 - The clock waits for the first order. It also stops for the help, and while the window is too small. Any order ends a pause.
+- The help fits whole in any window that the game accepts, and nothing of the map or the panel shows beside it.
 - Nothing is saved between runs.

@@ -130,8 +130,9 @@ fn handle_chase_keys(edit app: App) {
   if ui.is_pressed(:char('f')) { app.is_fast = not app.is_fast }
 }
 
+// It's as wide as the game, so that no scraps of the map or the panel show beside it.
 fn help_dialog(edit app: App) {
-  ui.dialog("help", "Balloon Chase Crew", width: :fixed(78), gap: 1, () => {
+  ui.dialog("help", "Balloon Chase Crew", width: :fixed(screen_width), gap: 1, () => {
     help_view.show()
     for key in [Key.enter, :escape, :char(' '), :char('?')] {
       if ui.is_pressed(key) { app.shows_help = false }
