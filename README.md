@@ -1,6 +1,6 @@
 # Balloon Chase Crew
 
-Race a van along country lanes to meet a hot-air balloon that travels with the wind and ignores every road. The pilot is low on fuel, and will land in the nearest clear field downwind that has a gate. Be at that gate when she does. You start with 100 points, and lose 8 for each minute that she waits.
+Race a van along country lanes to meet a hot-air balloon that travels with the wind and ignores every road. The pilot is low on fuel, and will land in the nearest clear field downwind that has a gate. Once she has picked it she flies straight there, whatever the wind does, and that's your time to reach the gate. You start with 100 points, and lose 8 for each minute that she waits.
 
     stet build
     tmp/main             # a random map
@@ -17,7 +17,7 @@ It needs a UTF-8 terminal of at least 80 by 24. A chase takes up to about a minu
 | `n`, `r` | New map, or retry this one, whenever the clock is stopped |
 | `?`, `q` | Help, quit |
 
-Shaded fields are where she may land, and white dots are her course if the reported winds hold. They won't. If the forecast is somewhere that you can't reach in time, use the radio. Every map can be played for full marks, though it may take a retry to learn its winds.
+Shaded fields are where she may land, and white dots are her course if the reported winds hold. They won't. When the reported winds lead to no field, the dots follow a nearby guess that does. If the forecast is somewhere that you can't reach in time, use the radio. Every map can be played for full marks, though it may take a retry to learn its winds.
 
 ## What's proved
 - **Her field.** She only lands in the middle of a clear field that has a gate, and no such field was nearer and downwind when she picked it. A tie goes to the one that's listed first. Downwind is by the wind that last carried her, and she never changes her mind.

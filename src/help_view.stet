@@ -9,8 +9,9 @@ import ./score
 pub fn show() {
   ui.text(
     "Your pilot is low on fuel, and expects the van to be there when she lands. She'll pick the "
-      + "nearest clear field downwind that has a gate. Get to that gate: each minute that she waits "
-      + "costs {score.points_per_minute} points."
+      + "nearest clear field downwind that has a gate, and then fly straight to it, whatever the "
+      + "wind does. That's your time to reach the gate: each minute that she waits costs "
+      + "{score.points_per_minute} points."
   )
   ui.text(
     "The shading shows where she may land. It goes only by the winds reported so far, and the "

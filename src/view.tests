@@ -157,6 +157,12 @@ test "the help states the score and the delay" {
   expect game.screen().contains("costs 8 points") and game.screen().contains("2:00 later")
 }
 
+test "the help says that she flies straight to her field" {
+  var game = Game.new(7)
+  game.press("?")
+  game.expect_shown(["straight to it, whatever the wind does", "your time to reach the gate"])
+}
+
 test "a van that's early waits at the gate while she comes down, for full marks" {
   var game = Game.new(2)  // On this map, following the forecast is enough.
   game.play(start: 0)
