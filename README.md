@@ -1,6 +1,6 @@
 # Balloon Chase Crew
 
-Race a van along country lanes to meet a hot-air balloon that travels with the wind and ignores every road. The pilot is low on fuel, and will land in the nearest clear field downwind that has a gate. Once she has picked it she flies straight there, whatever the wind does, and that's your time to reach the gate. You start with 100 points, and lose 8 for each minute that she waits.
+Race a van along country lanes to meet a hot-air balloon that travels with the wind and ignores every road. The pilot is low on fuel, and will land in the nearest clear field downwind that has a gate. Once she has picked it she flies straight there, whatever the wind does, and that's your time to reach the gate. The panel counts it down. You start with 100 points, and lose 8 for each minute that she waits.
 
     stet build
     tmp/main             # a random map
@@ -24,6 +24,7 @@ Shaded fields are where she may land, and white dots are her course if the repor
 - **Her gate.** On every map, each gate is within its field and beside a lane, and roads lead to that lane from wherever the van has got to.
 - **Her drift.** She goes with the real wind at her height until 18:00. She stops sooner only if going on would take her off the map, or leave no suitable field downwind.
 - **Her landing.** Each tick then takes her under 23 m, and about 22 m nearer to her field, until she's within a step of it and touches down. So she always gets down.
+- **The countdown.** From the moment that she picks, it always points to the same time, and she touches down exactly then. It's never less than 0:05.
 - **The reports.** Each is a wind that has really blown at that height. While she drifts, they arrive for her level every two minutes and when she reaches it, and for all levels every eight minutes. None arrives at any other time.
 - **The forecast.** It depends on the reports, the calls, the map, the time and her position, and never on the real weather. It only names clear fields that have gates, and the one that the game keeps for the screen is never out of date.
 - **The radio.** She stays at 600 m until she's called, and there are at most three calls. Each moves her one level from exactly two minutes later, unless she has picked a field by then. Those calls, and no others, are given back as she picks it. She takes no call after that, so one that's given back never buys a fourth, and it doesn't change her flight. A call that the rules allow is never refused, and one that's refused costs nothing.
@@ -42,7 +43,8 @@ Shaded fields are where she may land, and white dots are her course if the repor
 - On generated maps: that all the roads join up, that there are fords and dead ends, that she's down within the hour, and that full marks are possible. The last is also checked as each map is made.
 - How the van follows bends, keeps an early turn for later, and stops at a junction or a dead end.
 - The forecast's chances: that they spread wider as a report ages, and that she flies the forecast course if the winds hold.
-- The keys, what she says, and what the screen shows: roads, gates, shading, winds, fuel, both tracks and the result. That includes that it doesn't give away an unreported wind, or the field that she has in view. Of its colors, the tests only check that no mark on the map is the color of its background, with 16 or 256 of them, and that the lane outside her gate stands out with none.
+- The keys, what she says, and what the screen shows: roads, gates, shading, winds, fuel, the calls, the countdown, both tracks and the result. That includes that it doesn't give away an unreported wind, or the field that she has in view. Of its colors, the tests only check that no mark on the map is the color of its background, with 16 or 256 of them, and that the lane outside her gate stands out with none.
+- That the help fits, with nothing of the map or the panel beside it.
 
 ## The code
 src/chase.stet ties the rules together, and knows nothing about the screen. src/setting.stet makes up the country and the weather, and src/view.stet has the screen and the keys. src/proofs has the lemmas about roads and about her way down.

@@ -91,6 +91,12 @@ pub fn Balloon.fly(edit self, fields: [Field], wind: Wind, now: Ticks) {
     is_step_toward(field.area.middle(), old @at, @at, is_last: @stage is :down(_))
   }
 
+  // Each tick uses up one of the steps that are left, and she touches down on the last.
+  claim if old @stage is :landing and fields.get(@choice.field) is some(field) {
+    steps_down(old @at, field.area.middle())
+      == 1 + if @stage is :down(_) { 0 } else { steps_down(@at, field.area.middle()) }
+  }
+
   // She never drifts on without fuel, changes her mind about a field or takes off again.
   claim if now >= fuel_time { @stage is not :drifting }
   claim if old @stage is not :drifting { @choice == old @choice and @stage is not :drifting }
@@ -134,17 +140,54 @@ fn Balloon.drift(edit self, fields: [Field], wind: Wind, now: Ticks) {
 fn Balloon.approach(edit self, target: Point, now: Ticks) {
   require @stage is :landing
   claim is_step_toward(target, old @at, @at, is_last: @stage is :down(_))
+  claim steps_down(old @at, target)
+    == 1 + if @stage is :down(_) { 0 } else { steps_down(@at, target) }
   claim @choice == old @choice and (@stage is :landing or @stage == :down(now))
 
-  distance = @at.distance_to(target)
-  if distance <= approach_step {
+  if next_in_the_air(@at, target) is some(next) {
+    @at = next
+  } else {
     @at = target
     @stage = :down(now)
-  } else {
-    proof a_rounded_step_is_nearly_exact(target.x - @at.x, target.y - @at.y, distance)
-    @at = Point {
-      x: @at.x + (target.x - @at.x) * approach_step / distance,
-      y: @at.y + (target.y - @at.y) * approach_step / distance,
-    }
   }
+}
+
+// Where a tick of her way down takes her, or none if she touches down in it.
+fn next_in_the_air(from: Point, target: Point) -> Point? {
+  claim is_step_toward(target, from, result else target, is_last: result is none)
+
+  distance = from.distance_to(target)
+  if distance <= approach_step { return none }
+  proof a_rounded_step_is_nearly_exact(target.x - from.x, target.y - from.y, distance)
+  Point {
+    x: from.x + (target.x - from.x) * approach_step / distance,
+    y: from.y + (target.y - from.y) * approach_step / distance,
+  }
+}
+
+// How long until she touches down. Each step is rounded, so dividing the distance isn't exact.
+pub fn Balloon.time_to_land(self, fields: [Field]) -> Ticks {
+  require @stage is :landing
+  claim terminates
+  claim result == steps_down(@at, fields[@choice.field].area.middle())
+
+  target = fields[@choice.field].area.middle()
+  var at = @at, time: Ticks = 1
+  while next_in_the_air(at, target) is some(next) {
+    invariant time - 1 + steps_down(at, target) == steps_down(@at, target)
+    decreases at.distance_to(target)
+
+    at = next
+    time += 1
+  }
+
+  time
+}
+
+// How many ticks her way down takes from here, counting the one in which she touches down.
+pub spec fn steps_down(from: Point, target: Point) -> Int {
+  decreases if next_in_the_air(from, target) is none { 0 } else { from.distance_to(target) }
+  claim result >= 1
+
+  if next_in_the_air(from, target) is some(next) { 1 + steps_down(next, target) } else { 1 }
 }

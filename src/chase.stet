@@ -1,5 +1,5 @@
 // One chase, from start to finish. It knows nothing about the screen or the real clock.
-import ./balloon { Balloon, Stage, fuel_time }
+import ./balloon { Balloon, Stage, fuel_time, steps_down }
 import ./country { Country, Gate, a_step_joins, gates_stay_in_reach, is_road_step }
 import ./forecast { Forecast, Knowledge }
 import ./game_time { Ticks, ticks_per_minute }
@@ -206,6 +206,12 @@ pub fn Chase.tick(edit self) {
     if old @balloon.stage is :down(before) { touchdown == before } else { touchdown == @now }
   }
 
+  // The countdown always points to the same moment, and that's when she touches down.
+  claim if old @balloon.stage is :landing {
+    (old self).countdown_ends_at()
+      == if @balloon.stage is :down(touchdown) { touchdown } else { @countdown_ends_at() }
+  }
+
   // The van only moves by driving.
   claim @van.at == old @van.at
     or (old @van.delay <= 1 and is_road_step(@country, old @van.at, @van.at))
@@ -301,6 +307,18 @@ pub fn Chase.has_met(self) -> Bool {
       and gate.lane == @van.at)
 
   @balloon.stage is :down(_) and @is_van_at_gate()
+}
+
+// How long until she touches down, while she's on her way to the field that she has picked.
+pub fn Chase.countdown(self) -> Ticks {
+  require @balloon.stage is :landing
+  claim result >= 1 and @now + result == @countdown_ends_at()
+
+  @balloon.time_to_land(@country.fields)
+}
+
+spec fn Chase.countdown_ends_at(self) -> Int {
+  @now + steps_down(@balloon.at, @country.fields[@balloon.choice.field].area.middle())
 }
 
 // How long she has stood in her field.

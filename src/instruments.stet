@@ -42,7 +42,10 @@ fn fuel_gauge(chase: Chase) {
         wraps: false,
       )
     }
-    :landing => ui.label("LANDING", style: Style { color: palette.van, bold: true })
+    :landing => ui.label("LANDING in {game_time.format(chase.countdown())}", style: Style {
+      color: palette.van,
+      bold: true,
+    })
     :down(_) => ui.label("SHE'S WAITING {game_time.format(chase.wait())}", style: Style {
       color: palette.warning,
       bold: true,

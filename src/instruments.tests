@@ -47,12 +47,13 @@ test "each height shows its own latest report, and its age" {
   ]
 }
 
-test "the fuel runs down, and then the panel counts her wait" {
+test "the fuel runs down, and then the panel counts down to her landing, and counts her wait" {
   (time, status, advice) = each(
     (0, "FUEL ██████████ 18:00", "Lands in ~27 min"),
     (108, "FUEL █████·····  9:00", "Lands in ~18 min"),
     (215, "FUEL █·········  0:05", "Lands in ~9 min"),
-    (216, "LANDING", "Drive to her gate"),
+    (216, "LANDING in 8:35", "Drive to her gate"),
+    (318, "LANDING in 0:05", "Drive to her gate"),
     (319, "SHE'S WAITING 0:00", "Drive to her gate"),
     (350, "SHE'S WAITING 2:35", "Drive to her gate"),
   )
@@ -67,11 +68,29 @@ test "once she has picked a field, the panel offers no call and says when the va
   chase.steer(:east)
   run_until(edit chase, 300)
   lines = panel(chase)
-  expect lines[..2] == ["LANDING", "You're at her gate"] and lines[10] == "No more changes"
+  expect lines[..2] == ["LANDING in 1:35", "You're at her gate"] and lines[10] == "No more changes"
   expect lines[4..8].all(line => line.starts_with(" ") and line.ends_with(" -"))
 }
 
 test "the panel says so if no reported wind leads to a field" {
   weather = Weather { spells: [[Wind { east: -50, south: 0 }; 4]] }
   expect panel(Chase.new(Setting { ..sketches.along_one_lane(20), weather }))[1] == "No forecast"
+}
+
+test "at every tick of her way down, the panel gives the time until she really lands" (
+  map_number: u32,
+  call_at: u8,
+  request: radio.Request,
+) {
+  var chase = Chase.new(Setting.new(map_number)), shown = List<(Int, Text)>()
+  while chase.balloon.stage is not :down(_) {
+    if chase.now == call_at { chase.call(request) }
+    if chase.balloon.stage is not :drifting { shown.push((chase.now, panel(chase)[0])) }
+    chase.tick()
+  }
+
+  expect not shown.is_empty()
+  for (time, line) in shown {
+    expect line == "LANDING in {game_time.format(chase.now - time)}"
+  }
 }

@@ -323,6 +323,7 @@ test "a call is given back if she picks her field before it's due" {
   game.wait_until("12:25")
   game.expect_shown([
     "CALLS ● ● ●",
+    "LANDING in 0:35",
     "Pilot: Forget that call! There's nowhere further on, so I'm taking this field.",
   ])
   game.expect_result(landed_at: "13:00", calls: 0)
@@ -346,7 +347,7 @@ test "only the call that she hasn't acted on is given back" {
   game.wait_until("11:05")
   game.expect_shown(["CALLS ● ○ ○", "FUEL"])
   game.wait_until("11:10")
-  game.expect_shown(["CALLS ● ● ○", "LANDING"])
+  game.expect_shown(["CALLS ● ● ○", "LANDING in 16:10"])
   game.expect_result(landed_at: "27:20", calls: 1)
 }
 
@@ -381,6 +382,7 @@ test "a call stays spent if its new wind is what stops her" {
   game.wait_until("14:05")
   game.expect_shown([
     "CALLS ● ● ○",
+    "LANDING in 11:50",
     "There's nowhere to land further on, so I'm taking this field now!",
   ])
   game.expect_result(landed_at: "25:55", calls: 1)
@@ -435,4 +437,23 @@ test "nothing shows beside the help in any size of window, at any stage of a cha
 test "nothing shows beside the help, however the margins are rounded" {
   var game = Game.new(12)
   game.expect_clean_help((each(80..=85), each(24..=27)))
+}
+
+test "the panel counts down to her touchdown, and then counts her wait" {
+  var game = Game.new(199)
+  game.wait_until("13:05")
+  game.expect_shown(["LANDING in 15:45"])
+  game.wait_until("28:45")
+  game.expect_shown(["LANDING in 0:05"])
+  game.wait_until("28:50")
+  game.expect_shown(["SHE'S WAITING 0:00"])
+}
+
+test "the countdown takes over from the fuel gauge" {
+  var game = Game.new(12)
+  game.wait_until("17:55")
+  game.expect_shown(["FUEL █·········  0:05"])
+  game.wait_until("18:00")
+  game.expect_shown(["LANDING in 3:00"])
+  game.expect_result(landed_at: "21:00", calls: 0)
 }
