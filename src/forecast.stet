@@ -69,6 +69,7 @@ fn fly_trial(fields: [Field], known: Knowledge, guess: Guess) -> Trial? {
   var time = known.now, track = List<Point>()
   var balloon = try guessed_balloon(fields, known, guess)
   while balloon.stage is not :down(_) {
+    // This is why the field that she ends up in is fit to land in.
     invariant balloon.obeys_pilot(fields)
     decreases (
       if balloon.stage is :drifting { 1 + max(fuel_time - time, 0) } else { 0 },
