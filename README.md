@@ -27,7 +27,7 @@ Shaded fields are where she may land, and white dots are her course if the repor
 - **The countdown.** From the moment that she picks, it always points to the same time, and she touches down exactly then. It's never less than 0:05.
 - **The reports.** Each is a wind that has really blown at that height. While she drifts, they arrive for her level every two minutes and when she reaches it, and for all levels every eight minutes. None arrives at any other time.
 - **The forecast.** It depends on the reports, the calls, the map, the time and her position, and never on the real weather. It only names clear fields that have gates, and the one that the game keeps for the screen is never out of date.
-- **The radio.** She stays at 600 m until she's called, and there are at most three calls. Each moves her one level from exactly two minutes later, unless she has picked a field by then. Those calls, and no others, are given back as she picks it. She takes no call after that, so one that's given back never buys a fourth, and it doesn't change her flight. A call that the rules allow is never refused, and one that's refused costs nothing.
+- **The radio.** She stays at 600 m until she's called, and there are at most three calls. Each moves her one level from exactly two minutes later, unless she has picked a field by then. Those calls, and no others, are given back as she picks it. She takes no call after that, so one that's given back never buys a fourth. Nor does it change where or when she lands. A call that the rules allow is never refused, and one that's refused costs nothing.
 - **The van.** It moves a tile at a time, only onto a lane or a ford, and stays at least 30 seconds on a lane that it drives onto, or two minutes on a ford. If it's steered toward a road beside it, it goes there as soon as that time is up, unless it's stopped or steered toward another road beside it first. It stays where it's parked, and can't leave her gate once she has picked the field.
 - **The tracks.** Hers has her position at each tick up to her touchdown, and the van's has each tile that it moved to.
 - **The score.** The clock runs until she's down and the van is at her gate. Her wait is the time from her touchdown until the van arrived, or nothing if it was early. That costs 8 points a minute, rounded against you and stopping at 0. Only no wait at all scores 100, and a longer wait never scores more.
