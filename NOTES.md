@@ -13,6 +13,9 @@ None.
 7. Once she has picked a field, every call that shows as spent took effect, exactly two minutes after I made it, and no call that took effect is given back.
 8. A call that's given back never buys a fourth, or changes where or when she lands.
 9. She touches down exactly when the countdown said that she would.
+10. Looking at the plan never changes the chase, and the plan knows no more than I do.
+11. What the plan shows for a call is exactly the forecast that I get by making that call then.
+12. Following the lit route without delay gets the van there at exactly the time shown, and no drive is quicker.
 
 ## Other rules
 - A field is downwind if its middle is within 45° of the wind, and "nearest" is measured to that middle. Of two fields that are equally near, she takes the one that the map lists first.
@@ -26,11 +29,21 @@ None.
 - She refuses a call while another is still to take effect, if it would take her above or below the four levels, or if it couldn't take effect before she picks her field at 18 minutes. She refuses every call once she has picked a field.
 - If she picks her field before a call is due, or just as it's due, the call is given back then, and the result doesn't count it. She says so, unless the van is at her gate. A call that was due earlier stays spent, even if its new wind is what stopped her.
 - The forecast allows for a call as soon as it's made. It trusts a report less as it ages, and so tries winds a little to either side of it. If the reported winds lead to no field, the white dots follow a nearby guess that does. If none does, the panel says that there's no forecast.
+- While she drifts, the panel says "Lands in 18-23 min": from the earliest touchdown that the forecast tries, rounded down, to the latest, rounded up. It gives one number if they're equal.
+- The plan opens at any time before the result, on No call. A call that she'd refuse says "Can't call", and is skipped. A choice with no forecast says so, and has no rating, fields or route, but can still be made.
+- The plan lists a choice's six likeliest fields. Equal chances go by the van's earlier time, and then by the map's order. Once she has picked a field, that's the only row, at 100%, with her exact touchdown.
+- A row's times are on the game's clock. The van's allows for fords and for the time left on its present tile, and is "here" if it's at that gate. Hers is the earliest that the forecast tries in that field.
+- A choice's rating is the mean, rounded down, of what I'd score by driving the quickest way to the gate of each tried flight that reaches a field, listed or not.
+- Each change of choice selects field A again, and neither selection wraps round. The plan lights only the selected route, and not one that I kept earlier.
+- Closing the plan leaves everything as it was, including whether the clock runs. Enter makes a call just as `c` or `d` would, and on No call it leaves the clock as it was. Only the arrows, `h` `j` `k` `l`, Enter, Escape, `v`, `?` and `q` work in the plan.
+- A kept route is always a quickest way from where the van now is, and doesn't switch to an equally quick one while I follow it. It never steers or stops the van. The panel says "Van there by 20:05", except while the van is at that gate.
+- The route keeps to its gate until I keep another, so Enter on a choice with no forecast leaves it alone. Once she picks her field, it leads to her gate instead. There's none until I keep one, on the result, or after a retry or a new map.
+- The result marks her track with ↑ or ↓ where each call took effect. Only the balloon, the van or a later mark may cover one.
 - The van starts at the gate of the field that she takes off from.
 - A tile is 250 m. The van takes 30 seconds for a tile of lane, and two minutes for a ford. It stops at a dead end, and at a T-junction if no turn has been chosen.
 - A key toward a road beside the van sets the way that it leaves its tile. Any other key is kept for the next turn that way, and a parked van ignores it. The van keeps one such turn, until it's taken, another key is pressed or the lane bends the opposite way.
 - Once she has picked a field, the van stops at its gate and stays there. Having passed that gate earlier counts for nothing.
 - Part of a point is rounded against the player, and the score stops at 0. There's no time limit.
-- The clock waits for the first order. It also stops for the help, and while the window is too small. Any order ends a pause.
+- The clock waits for the first order. It also stops for the help and the plan, and while the window is too small. Any order ends a pause.
 - The help fits whole in any window that the game accepts, and nothing of the map or the panel shows beside it.
 - Nothing is saved between runs.
