@@ -16,12 +16,15 @@ pub data Knowledge { now: Ticks, position: Point, radio: Radio, reports: Reports
 
 pub data Chance { field: Size, percent: Int }
 
+pub data Landing { field: Size, touchdown: Ticks }
+
 pub data Forecast {
   // The fields that she may land in, the likeliest first.
   chances: List<Chance>,
   // Where she goes if the reports are exactly right, up to her touchdown.
   track: List<Point>,
-  touchdown: Ticks,
+  // How each tried flight ends, if it reaches a field. The first is the one that flies `track`.
+  landings: List<Landing>,
 }
 
 // How wrong one balloon takes the reports to be. `turn` is in standard deviations, and `pace`
@@ -54,7 +57,9 @@ pub fn make(fields: [Field], known: Knowledge) -> Forecast? {
   var chances = counts.map((field, count) => Chance { field, percent: 100 * count / trials.size })
   prove every chance in chances { is_fit_to_land_in(fields, chance.field) }
   chances.sort_by(chance => -chance.percent)
-  Forecast { chances, track: best_guess.track, touchdown: known.now + best_guess.track.size }
+  landings =
+    trials.map(trial => Landing { field: trial.field, touchdown: known.now + trial.track.size })
+  Forecast { chances, track: best_guess.track, landings }
 }
 
 pub spec fn is_fit_to_land_in(fields: [Field], index: Int) -> Bool {

@@ -32,6 +32,14 @@ test "the chances add up to a hundred, but for rounding down" {
   expect 100 - chances.size < chances.sum(chance => chance.percent) <= 100
 }
 
+test "each chance is that field's share of the landings" {
+  made = forecast_from(knowledge_at(each(0, 100, 200), 8))
+  expect made.landings.size == 27
+  for chance in made.chances {
+    expect chance.percent == 100 * made.landings.count(each => each.field == chance.field) / 27
+  }
+}
+
 test "it allows for a call that hasn't taken effect yet" {
   var known = knowledge_at(0, 2)
   before = forecast_from(known).track
@@ -95,7 +103,7 @@ test "if the winds hold, she flies just the course that was forecast" (
     flown.push(chase.balloon.at)
   }
 
-  expect flown == expected.track and chase.now == expected.touchdown
+  expect flown == expected.track and chase.now == expected.landings[0].touchdown
   expect expected.chances.any(chance => chance.field == chase.balloon.choice.field)
 }
 

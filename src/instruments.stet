@@ -57,7 +57,14 @@ fn outlook(chase: Chase, forecast: Forecast?) -> Text {
   if chase.is_van_at_gate() { return "You're at her gate" }
   if chase.balloon.stage is not :drifting { return "Drive to her gate" }
   expected = forecast else return "No forecast"
-  "Lands in ~{(expected.touchdown - chase.now).ceil_div(ticks_per_minute)} min"
+  "Lands in {range_in_minutes(expected.landings.map(each => each.touchdown - chase.now))} min"
+}
+
+// It's rounded outward, so that it covers every one of these times.
+fn range_in_minutes(times: [Int]) -> Text {
+  (some(earliest), some(latest)) = (times.min(), times.max()) else panic("a forecast has a landing")
+  (low, high) = (earliest / ticks_per_minute, latest.ceil_div(ticks_per_minute))
+  if low == high { "{low}" } else { "{low}-{high}" }
 }
 
 fn wind_table(chase: Chase) {

@@ -49,9 +49,9 @@ test "each height shows its own latest report, and its age" {
 
 test "the fuel runs down, and then the panel counts down to her landing, and counts her wait" {
   (time, status, advice) = each(
-    (0, "FUEL ██████████ 18:00", "Lands in ~27 min"),
-    (108, "FUEL █████·····  9:00", "Lands in ~18 min"),
-    (215, "FUEL █·········  0:05", "Lands in ~9 min"),
+    (0, "FUEL ██████████ 18:00", "Lands in 22-28 min"),
+    (108, "FUEL █████·····  9:00", "Lands in 17-19 min"),
+    (215, "FUEL █·········  0:05", "Lands in 8-9 min"),
     (216, "LANDING in 8:35", "Drive to her gate"),
     (318, "LANDING in 0:05", "Drive to her gate"),
     (319, "SHE'S WAITING 0:00", "Drive to her gate"),
@@ -60,6 +60,19 @@ test "the fuel runs down, and then the panel counts down to her landing, and cou
   var chase = Chase.new(sketches.along_one_lane(20))
   run_until(edit chase, time)
   expect panel(chase)[..2] == [status, advice]
+}
+
+test "the time to her landing is rounded outward, and is one number if that's exact" {
+  expect range_in_minutes([230, 227, 265]) == "18-23"
+  expect range_in_minutes([216, 276]) == "18-23"
+  expect range_in_minutes([217]) == "18-19"
+  expect range_in_minutes([1, 2]) == "0-1"
+  expect range_in_minutes([216, 216]) == "18"
+}
+
+test "the panel gives the earliest and the latest that she may land" {
+  (map_number, line) = each((12, "Lands in 18-23 min"), (4, "Lands in 14-33 min"))
+  expect panel(Chase.new(Setting.new(u32(map_number))))[1] == line
 }
 
 test "once she has picked a field, the panel offers no call and says when the van is there" {
