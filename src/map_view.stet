@@ -6,6 +6,7 @@ import ./country { Country, Cover, Field, Gate }
 import ./forecast { Forecast }
 import ./grid { Direction, Point, Tile, whole_map }
 import ./palette
+import ./radio
 import ./van { Van }
 
 // Two characters make a tile about square.
@@ -185,8 +186,23 @@ pub fn draw_result(edit frame: Frame, chase: Chase) {
   }
 
   paint(edit frame, chase.drive[0], look("GO", palette.black, palette.white))
+  draw_calls(edit frame, chase)
   draw_balloon(edit frame, chase.balloon.at)
   draw_van(edit frame, chase.van)
+}
+
+// Marks her track where each call took effect. One that didn't has been given back by now.
+fn draw_calls(edit frame: Frame, chase: Chase) {
+  style = Style { color: palette.white, background: palette.black, bold: true }
+  for call in chase.radio.calls {
+    tile = chase.flight[call.made_at + radio.delay].tile()
+    frame.put(
+      tile.x * tile_width + 1,
+      tile.y,
+      if call.request is :climb { "↑" } else { "↓" },
+      style,
+    )
+  }
 }
 
 fn draw_drive(edit frame: Frame, drive: [Tile]) {
