@@ -1,7 +1,7 @@
 // One chase, from start to finish. It knows nothing about the screen or the real clock.
 import ./balloon { Balloon, Stage, fuel_time, steps_down }
 import ./country { Country, Gate, a_step_joins, gates_stay_in_reach, is_road_step }
-import ./forecast { Forecast, Knowledge }
+import ./forecast { Forecast, Knowledge, Landing }
 import ./game_time { Ticks, ticks_per_minute }
 import ./grid { Direction, Point, Tile }
 import ./radio { Call, Radio, Refusal, Request }
@@ -178,6 +178,13 @@ pub fn Chase.call(edit self, request: Request) {
   @news = :agreed(@radio.calls[@radio.calls.size - 1])
 }
 
+// The chase as it would be after `call`.
+pub fn Chase.after_call(self, request: Request) -> Chase {
+  var chase = copy self
+  chase.call(request)
+  chase
+}
+
 pub fn Chase.tick(edit self) {
   // She drifts with the real wind at the height that the calls have put her at.
   claim if old @balloon.stage is :drifting and @balloon.at != old @balloon.at {
@@ -319,6 +326,17 @@ pub fn Chase.countdown(self) -> Ticks {
 
 spec fn Chase.countdown_ends_at(self) -> Int {
   @now + steps_down(@balloon.at, @country.fields[@balloon.choice.field].area.middle())
+}
+
+// Where and when she touches down, once she has picked a field.
+pub fn Chase.certain_landing(self) -> Landing? {
+  touchdown = match @balloon.stage {
+    :drifting => return none
+    :landing => @now + @countdown()
+    :down(time) => time
+  }
+
+  Landing { field: @balloon.choice.field, touchdown }
 }
 
 // How long she has stood in her field.

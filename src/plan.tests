@@ -1,0 +1,130 @@
+import ./grid { Direction, Tile }
+import ./setting { Setting }
+import ./sketches
+import ./weather { Weather }
+import ./wind { Wind }
+
+fn chase_at(map_number: u32, now: Int) -> Chase {
+  var chase = Chase.new(Setting.new(map_number))
+  for _ in 0..now { chase.tick() }
+  chase
+}
+
+fn Plan.ratings(self) -> List<Int?> {
+  Choice.all.map(choice => if @outcome(choice) is :rated(found) { found.rating } else { none })
+}
+
+fn Plan.figures(self) -> List<Text> {
+  @rows().map(row => {
+    "{row.percent}% {game_time.format(row.trip.arrival)} {game_time.format(row.touchdown)}"
+  })
+}
+
+test "it rates each choice, and lists the likeliest fields" {
+  plan = Plan.new(chase_at(12, 0))
+  expect plan.ratings() == [17, 40, 26]
+  expect plan.figures() == [
+    "37% 35:05 19:55",
+    "22% 29:05 18:00",
+    "14% 32:05 20:25",
+    "11% 26:05 19:10",
+    "11% 27:35 18:55",
+    "3% 35:05 19:15",
+  ]
+}
+
+test "equal chances go by the van's time, and then by the map's order" {
+  rows = [(5, 10, 7), (4, 10, 7), (6, 10, 3), (9, 20, 8)].map(((field, percent, arrival)) => Row {
+    field,
+    percent,
+    trip: Trip { tiles: [Tile { x: 0, y: 0 }], arrival },
+    touchdown: 0,
+  })
+
+  expect likeliest(rows).map(row => row.field) == [9, 6, 4, 5]
+}
+
+test "neither selection wraps round, and each change of choice starts from the first field" {
+  var plan = Plan.new(chase_at(12, 0))
+  plan.move_row(-1)
+  expect plan.row == 0
+  for _ in 0..9 { plan.move_row(1) }
+  plan.move_choice(-1)
+  expect plan.choice is :no_call and plan.row == 5
+  for _ in 0..3 { plan.move_choice(1) }
+  expect plan.choice is :descend and plan.row == 0
+}
+
+test "a call that she'd refuse is skipped" {
+  var chase = chase_at(12, 0)
+  for _ in 0..2 {
+    chase.call(:climb)
+    for _ in 0..24 { chase.tick() }
+  }
+
+  var plan = Plan.new(chase)
+  expect plan.outcome(:climb) is :refused
+  plan.move_choice(1)
+  expect plan.choice is :descend
+  plan.move_choice(-1)
+  expect plan.choice is :no_call
+}
+
+test "a choice with no forecast has no rating, fields or route" {
+  weather = Weather { spells: [[Wind { east: -50, south: 0 }; 4]] }
+  var plan = Plan.new(Chase.new(Setting { ..sketches.along_one_lane(20), weather }))
+  plan.move_choice(1)
+  plan.move_row(1)
+  expect plan.choice is :climb and plan.outcome(:climb) is :no_forecast
+  expect plan.rows() == [] and plan.trip() is none
+}
+
+// Drives to a gate from here, steering before every tick, and returns when the van got there.
+fn Chase.drive_to(edit self, gate: Tile) -> Ticks {
+  while @van.at != gate {
+    next = Trip.quickest(@country, @van, @now, gate).tiles[1]
+    if @van.delay <= 1 {
+      @steer(Direction.all.filter(way => @van.at.toward(way) == next)[0])
+    }
+
+    @tick()
+  }
+
+  @now
+}
+
+test "once she has picked, the only row is what really happens, and the rating is the score" (
+  map_number: u32,
+  later: u8,
+) {
+  var chase = chase_at(map_number, 216 + Int(later))
+  plan = Plan.new(chase)
+  [row] = plan.rows() else panic("there should be one row")
+  gate = chase.meeting_gate() else panic("she has picked")
+  expect row.percent == 100 and row.trip.arrival == chase.drive_to(gate.lane)
+  while not chase.has_met() { chase.tick() }
+  expect chase.balloon.stage == :down(row.touchdown) and chase.balloon.choice.field == row.field
+  expect plan.ratings() == [score.points(chase.wait()), none, none]
+}
+
+test "the rating counts every tried flight, whether or not its field is listed" (
+  map_number: u32,
+  now: u8,
+) {
+  chase = chase_at(map_number, now % 100)
+  expected = chase.forecast() else return
+  var total = 0
+  for landing in expected.landings {
+    gate = chase.country.fields[landing.field].gate else panic("it has a gate")
+    arrival = Trip.quickest(chase.country, chase.van, chase.now, gate.lane).arrival
+    total += if arrival <= landing.touchdown {
+      100
+    } else {
+      score.points(arrival - landing.touchdown)
+    }
+  }
+
+  plan = Plan.new(chase)
+  expect plan.ratings()[0] == total / expected.landings.size
+  expect plan.rows().size == min(expected.chances.size, 6)
+}
