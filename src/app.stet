@@ -2,6 +2,7 @@
 import ./chase { Chase }
 import ./forecast { Forecast }
 import ./grid { Direction }
+import ./plan { Plan }
 import ./radio { Request }
 import ./setting { Setting }
 
@@ -14,6 +15,8 @@ pub type App {
   // The chase's forecast. It's kept here because the view runs several times for each tick.
   pub readonly forecast: Forecast?,
   pub readonly mode: Mode = :ready,
+  // It's none unless the plan is open.
+  pub readonly plan: Plan? = none,
   pub is_fast: Bool = false,
   pub shows_help: Bool = false,
 }
@@ -29,7 +32,7 @@ pub fn App.new(map_number: u32) -> App {
 pub fn random_map_number() -> u32 { u32(Random.below(100_000)) }
 
 pub fn App.is_clock_running(self) -> Bool {
-  @mode is :running and not @shows_help and not @chase.has_met()
+  @mode is :running and not @shows_help and @plan is none and not @chase.has_met()
 }
 
 pub fn App.toggle_pause(edit self) {
@@ -56,4 +59,23 @@ pub fn App.call(edit self, request: Request) {
 pub fn App.tick(edit self) {
   @chase.tick()
   @forecast = @chase.forecast()
+}
+
+pub fn App.open_plan(edit self) { @plan = Plan.new(@chase) }
+
+pub fn App.close_plan(edit self) { @plan = none }
+
+// In the plan, up and down select a choice, and left and right select a field.
+pub fn App.select(edit self, direction: Direction) {
+  edit plan = @plan else panic("the plan is open")
+  match direction {
+    :north | :south => plan.move_choice(direction.dy)
+    :east | :west => plan.move_row(direction.dx)
+  }
+}
+
+// Closes the plan, and makes the call that was selected, if any.
+pub fn App.follow_plan(edit self) {
+  plan = @plan.take() else panic("the plan is open")
+  if plan.choice.request is some(request) { @call(request) }
 }

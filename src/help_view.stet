@@ -25,6 +25,9 @@ pub fn show() {
       "Ask her to climb or descend into another wind. You have {radio.call_allowance} calls,",
     )
     key("", "and each takes effect {game_time.format(radio.delay)} later.")
+    key("v", "Plan. Stop the clock, and compare the calls before you spend one.")
+    key("", "A rating is the score that you can expect from that choice. It")
+    key("", "assumes that you head for the right gate.")
     key("p  f", "Pause, or fast-forward.")
   })
 

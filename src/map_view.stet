@@ -6,6 +6,7 @@ import ./country { Country, Cover, Field, Gate }
 import ./forecast { Forecast }
 import ./grid { Direction, Point, Tile, whole_map }
 import ./palette
+import ./plan { Plan, letter }
 import ./radio
 import ./van { Van }
 
@@ -161,6 +162,23 @@ pub fn draw_chase(edit frame: Frame, chase: Chase, forecast: Forecast?) {
   draw_meeting_place(edit frame, chase)
   draw_balloon(edit frame, chase.balloon.at)
   draw_van(edit frame, chase.van)
+}
+
+// The chase as it would look after the selected choice, with its fields lettered.
+pub fn draw_plan(edit frame: Frame, chase: Chase, plan: Plan) {
+  draw_chase(edit frame, chase, plan.forecast())
+  for position, row in plan.rows() {
+    draw_letter(edit frame, chase.country.fields[row.field], letter(position))
+  }
+}
+
+// It goes at an end of the gate's row, which is clear of the chance and of her landing place.
+fn draw_letter(edit frame: Frame, field: Field, text: Str) {
+  area = field.area
+  gate = field.gate else panic("she only lands where there's a gate")
+  (first, last) = (area.left * tile_width, (area.left + area.width) * tile_width - 1)
+  style = Style { color: palette.black, background: palette.white, bold: true }
+  frame.put(if gate.inside.x == area.left { last } else { first }, gate.inside.y, text, style)
 }
 
 fn faded_look(country: Country, tile: Tile) -> Look {

@@ -120,6 +120,26 @@ test "just the forecast's fields are shaded, each with its own chance" (map_numb
   expect dotted.size > 0 and course.has_all(dotted)
 }
 
+test "the plan letters each listed field, and hides no gate or chance" (
+  map_number: u32,
+  now: u8,
+  choice: u8,
+) {
+  var chase = Chase.new(Setting.new(map_number))
+  for _ in 0..now { chase.tick() }
+  var plan = Plan.new(chase)
+  for _ in 0..choice % 3 { plan.move_choice(1) }
+  picture = Picture.of((edit frame) => draw_plan(edit frame, chase, plan))
+  expect picture.tiles_with("ABCDEFG").size == plan.rows().size
+  for position, row in plan.rows() {
+    expect picture.over(chase.country.fields[row.field].area)
+      .contains("ABCDEF"[position..=position])
+  }
+
+  plain = Picture.of((edit frame) => draw_chase(edit frame, chase, plan.forecast()))
+  for tile in plain.tiles_with("#%0123456789") { expect picture.at(tile) == plain.at(tile) }
+}
+
 test "the van points the way that it will go" {
   (direction, text) = each((Direction.north, "▲▲"), (:east, "[►"), (:south, "▼▼"), (:west, "◄]"))
   var van = Van.new(Tile { x: 1, y: 1 }, direction.opposite())
@@ -332,6 +352,10 @@ test "every mark on the map and the result can be seen, with 16 colors or 256" (
         (edit frame) => draw_chase(edit frame, at_launch, at_launch.forecast()),
       ),
       invisible_marks(support, (edit frame) => draw_chase(edit frame, landed, none)),
+      invisible_marks(
+        support,
+        (edit frame) => draw_plan(edit frame, at_launch, Plan.new(at_launch)),
+      ),
       invisible_marks(support, (edit frame) => draw_result(edit frame, landed)),
     ]
     expect Set.of(invisible.flat_map(marks => marks.keys())) == Set()

@@ -8,7 +8,10 @@ import ./score
 import ./trip { Trip }
 import ./van { Van }
 
-const max_rows = 6
+// The fields that are listed go by these names, so there's no room for more.
+const letters: List<Text> = ["A", "B", "C", "D", "E", "F"]
+
+pub fn letter(row: Size) -> Text { letters[row] }
 
 pub table Choice | title: Str | request: Request? {
   no_call        | "No call"  | none
@@ -119,5 +122,5 @@ fn rating(rows: [Row], landings: [Landing]) -> Int {
 }
 
 fn likeliest(rows: [Row]) -> List<Row> {
-  rows.sorted_by(row => (-row.percent, row.trip.arrival, row.field)).first_items(max_rows)
+  rows.sorted_by(row => (-row.percent, row.trip.arrival, row.field)).first_items(letters.size)
 }

@@ -9,6 +9,7 @@ import ./help_view
 import ./instruments
 import ./map_view
 import ./palette
+import ./plan_view
 import ./result_view
 
 const screen_width = 80
@@ -65,6 +66,7 @@ fn title_bar(app: App) {
 
 fn status(app: App) -> Str {
   if app.chase.has_met() { return "FINISHED" }
+  if app.plan is not none { return "PLANNING" }
   match app.mode {
     :ready => "Drive off when you're ready"
     :paused => "PAUSED"
@@ -77,6 +79,9 @@ fn map_and_panel(app: App) {
   if app.chase.has_met() {
     ui.canvas(width: map_width, (edit frame) => map_view.draw_result(edit frame, app.chase))
     result_view.show(app.chase)
+  } else if app.plan is some(plan) {
+    ui.canvas(width: map_width, (edit frame) => map_view.draw_plan(edit frame, app.chase, plan))
+    plan_view.show(plan)
   } else {
     ui.canvas(
       width: map_width,
@@ -88,21 +93,27 @@ fn map_and_panel(app: App) {
 
 fn key_hints(app: App) -> Str {
   if app.is_clock_running() {
-    "arrows drive  space stop  c climb  d descend  p pause  f fast  ? help  q quit"
+    "arrows drive  space stop  c up  d down  v plan  p pause  f fast  ? help  q quit"
   } else if app.chase.has_met() {
     "n new map  r retry this map  ? help  q quit"
+  } else if app.plan is not none {
+    "↑↓ choice  ←→ field  Enter do it  Esc or v close  ? help  q quit"
   } else {
-    "arrows drive  c climb  d descend  p go  n new map  r retry  ? help  q quit"
+    "arrows drive  c climb  d descend  v plan  p go  n new  r retry  ? help  q quit"
   }
 }
 
 fn handle_keys(edit app: App) {
-  if not app.chase.has_met() { handle_chase_keys(edit app) }
+  if app.plan is not none {
+    handle_plan_keys(edit app)
+  } else {
+    if not app.chase.has_met() { handle_chase_keys(edit app) }
 
-  // A stray key mustn't throw away a chase that's under way.
-  if not app.is_clock_running() {
-    if ui.is_pressed(:char('n')) { app = App.new(random_map_number()) }
-    if ui.is_pressed(:char('r')) { app = App.new(app.map_number) }
+    // A stray key mustn't throw away a chase that's under way.
+    if not app.is_clock_running() {
+      if ui.is_pressed(:char('n')) { app = App.new(random_map_number()) }
+      if ui.is_pressed(:char('r')) { app = App.new(app.map_number) }
+    }
   }
 
   if ui.is_pressed(:char('?')) { app.shows_help = true }
@@ -128,6 +139,20 @@ fn handle_chase_keys(edit app: App) {
   if ui.is_pressed(:char('d')) { app.call(:descend) }
   if ui.is_pressed(:char('p')) { app.toggle_pause() }
   if ui.is_pressed(:char('f')) { app.is_fast = not app.is_fast }
+  if ui.is_pressed(:char('v')) { app.open_plan() }
+}
+
+fn handle_plan_keys(edit app: App) {
+  for direction in Direction.all {
+    for key in steering_keys(direction) {
+      if ui.is_pressed(key) { app.select(direction) }
+    }
+  }
+
+  if ui.is_pressed(:enter) { app.follow_plan() }
+  for key in [Key.escape, :char('v')] {
+    if ui.is_pressed(key) { app.close_plan() }
+  }
 }
 
 // It's as wide as the game, so that no scraps of the map or the panel show beside it.

@@ -1,0 +1,54 @@
+// The panel beside the map, while the plan is open.
+import extra/term_ui as ui
+import extra/tui { Style }
+import ./game_time
+import ./plan { Choice, Outcome, Plan, Row, letter }
+
+const heading = Style { bold: true }
+
+pub fn show(plan: Plan) {
+  ui.column(gap: 1, () => {
+    ui.column(() => show_choices(plan))
+    if not plan.rows().is_empty() {
+      ui.column(() => show_fields(plan))
+      ui.text(
+        "Van: the soonest that you can be at the gate. Lands: her earliest touchdown there.",
+        style: Style { dim: true },
+      )
+    }
+  })
+}
+
+fn show_choices(plan: Plan) {
+  ui.label("PLAN           rating", style: heading)
+  for choice in Choice.all {
+    text = choice.title.pad_end(8) + verdict(plan.outcome(choice)).pad_start(12)
+    option(text, is_selected: choice == plan.choice)
+  }
+}
+
+fn verdict(outcome: Outcome) -> Text {
+  match outcome {
+    :refused => "Can't call"
+    :no_forecast => "No forecast"
+    :rated(prospect) => "{prospect.rating}"
+  }
+}
+
+fn show_fields(plan: Plan) {
+  ui.label("FIELD       van lands", style: heading)
+  for position, row in plan.rows() {
+    option(letter(position) + figures(row), is_selected: position == plan.row)
+  }
+}
+
+fn figures(row: Row) -> Text {
+  van_time = if row.trip.is_over() { "here" } else { game_time.format(row.trip.arrival) }
+  "{row.percent}%".pad_start(5)
+    + van_time.pad_start(8)
+    + game_time.format(row.touchdown).pad_start(6)
+}
+
+fn option(text: Str, is_selected: Bool) {
+  ui.label("{if is_selected { "►" } else { " " }}{text}", style: Style { reverse: is_selected })
+}

@@ -1,0 +1,34 @@
+import ./chase { Chase }
+import ./grid { Tile }
+import ./setting { Setting }
+import ./sketches
+import ./weather { Weather }
+import ./wind { Wind }
+
+fn panel(chase: Chase) -> Text {
+  var session = ui.Session.new((21, 21))
+  frame = session.render((edit provider) => with ui.View = edit provider { show(Plan.new(chase)) })
+  frame.text().trim_end()
+}
+
+test "it says when the van is at a gate already" {
+  setting = Setting { ..sketches.along_one_lane(8), van_start: Tile { x: 8, y: 0 } }
+  expect panel(Chase.new(setting)).lines()[6].starts_with("►A 100%    here ")
+}
+
+test "a choice with no forecast says so, and has no rating or fields" {
+  (east, west) = (Wind { east: 50, south: 0 }, Wind { east: -50, south: 0 })
+  weather = Weather { spells: [[east, west, west, west]] }
+  expect panel(Chase.new(Setting { ..sketches.along_one_lane(20), weather })) == """
+    PLAN           rating
+    ►No call  No forecast
+     Climb    No forecast
+     Descend  No forecast
+    """
+}
+
+test "a row still fits after she has waited for hours" {
+  var chase = Chase.new(sketches.along_one_lane(8))
+  for _ in 0..1000 * game_time.ticks_per_minute { chase.tick() }
+  expect panel(chase).lines()[6] == "►A 100% 1003:35 13:25" and not panel(chase).contains("…")
+}
