@@ -8,6 +8,7 @@ import ./grid { Direction, Point, Tile, whole_map }
 import ./palette
 import ./plan { Plan, letter }
 import ./radio
+import ./trip { Trip }
 import ./van { Van }
 
 // Two characters make a tile about square.
@@ -149,7 +150,15 @@ fn draw_chance(edit frame: Frame, field: Field, percent: Int) {
   }
 }
 
-pub fn draw_chase(edit frame: Frame, chase: Chase, forecast: Forecast?) {
+// Reverse video needs no colors, and leaves the fords and the side roads plain to see.
+fn draw_route(edit frame: Frame, country: Country, trip: Trip) {
+  lit = Style { color: palette.route, background: palette.black, reverse: true }
+  for tile in trip.tiles {
+    paint(edit frame, tile, Look { ..ground_look(country, tile), style: lit })
+  }
+}
+
+pub fn draw_chase(edit frame: Frame, chase: Chase, forecast: Forecast?, route: Trip? = none) {
   draw_country(edit frame, chase.country)
   draw_flight(edit frame, chase.country, chase.flight, "• ", palette.flight)
   if forecast is some(expected) {
@@ -159,6 +168,7 @@ pub fn draw_chase(edit frame: Frame, chase: Chase, forecast: Forecast?) {
     }
   }
 
+  if route is some(trip) { draw_route(edit frame, chase.country, trip) }
   draw_meeting_place(edit frame, chase)
   draw_balloon(edit frame, chase.balloon.at)
   draw_van(edit frame, chase.van)
@@ -166,7 +176,7 @@ pub fn draw_chase(edit frame: Frame, chase: Chase, forecast: Forecast?) {
 
 // The chase as it would look after the selected choice, with its fields lettered.
 pub fn draw_plan(edit frame: Frame, chase: Chase, plan: Plan) {
-  draw_chase(edit frame, chase, plan.forecast())
+  draw_chase(edit frame, chase, plan.forecast(), plan.trip())
   for position, row in plan.rows() {
     draw_letter(edit frame, chase.country.fields[row.field], letter(position))
   }

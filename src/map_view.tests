@@ -276,9 +276,9 @@ fn as_shown(support: colors.ColorSupport, draw: fn(edit Frame)) -> List<List<Run
 }
 
 // The tiles that stand out from the rest when there are no colors.
-fn lit_tiles(chase: Chase) -> Set<Tile> {
+fn lit_tiles(chase: Chase, route: Trip? = none) -> Set<Tile> {
   var lit = Set<Tile>()
-  for y, row in as_shown(:no_color, (edit frame) => draw_chase(edit frame, chase, none)) {
+  for y, row in as_shown(:no_color, (edit frame) => draw_chase(edit frame, chase, none, route)) {
     var column = 0
     for run in row {
       for _ in run.text.chars {
@@ -317,6 +317,20 @@ test "without colors, just the lane outside her gate stands out, wherever that g
         else panic("no field")
       expect lit_tiles(after_touchdown(setting)) == Set.of([lane])
     }
+  }
+}
+
+test "without colors, just the route stands out, and it hides no road" (map_number: u32, pick: u8) {
+  chase = Chase.new(Setting.new(map_number))
+  gates = chase.country.fields.filter_map(field => field.gate)
+  trip = Trip.quickest(chase.country, chase.van, chase.now, gates[pick % gates.size].lane)
+  picture = Picture.of((edit frame) => draw_chase(edit frame, chase, none, trip))
+  expect picture == Picture.of((edit frame) => draw_chase(edit frame, chase, none))
+  expect lit_tiles(chase, trip) == Set.of(trip.tiles[1..])
+
+  // It never runs beside itself, so there's only one way to follow it.
+  for tile in trip.tiles {
+    expect tile.neighbors().count(next => trip.tiles.has(next)) <= 2
   }
 }
 

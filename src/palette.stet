@@ -18,6 +18,7 @@ pub const white = Color.numbered(231)
 pub const lane = Color.numbered(230)
 pub const black = Color.numbered(16)
 pub const van = Color.numbered(226)
+pub const route = Color.numbered(51)
 pub const balloon = Color.numbered(160)
 pub const chosen_field = Color.numbered(217)
 pub const crosses = Color.numbered(124)

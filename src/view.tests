@@ -2,6 +2,7 @@
 import ./balloon { Balloon, fuel_time }
 import ./chase { Chase }
 import ./crew
+import ./grid { Tile }
 import ./score
 import ./setting { Setting }
 import ./weather { launch_level }
@@ -514,6 +515,47 @@ test "the plan rates each choice and lists its fields, and Escape leaves all as 
   game.escape()
   game.wait(3)
   expect game.runs() == before and game.app == App.new(12)
+}
+
+// The tiles of the map that are in reverse video.
+fn Game.lit_tiles(edit self) -> Set<Tile> {
+  var lit = Set<Tile>()
+  for y, row in @runs()[1..=grid.rows] {
+    var column = 0
+    for run in row {
+      for _ in run.text.chars {
+        tile = Tile { x: column / map_view.tile_width, y }
+        if run.style.reverse and tile.is_on_map() { lit.add(tile) }
+        column += 1
+      }
+    }
+  }
+
+  lit
+}
+
+// The lit tiles, followed from the van as a player would. It doesn't include the van's own tile.
+fn Game.lit_route(edit self) -> List<Tile> {
+  lit = @lit_tiles()
+  var route = List<Tile>(), at = @app.chase.van.at
+  while at.neighbors().first_where(tile => lit.has(tile) and not route.has(tile)) is some(next) {
+    route.push(next)
+    at = next
+  }
+
+  expect route.size == lit.size
+  route
+}
+
+test "the plan lights a route to the selected field's gate" {
+  var game = Game.new(12)
+  expect game.lit_route() == []
+  game.press("v")
+  expect game.lit_route().last() == Tile { x: 2, y: 17 }
+  game.press(right)
+  expect game.lit_route().last() == Tile { x: 9, y: 12 }
+  game.escape()
+  expect game.lit_route() == []
 }
 
 test "in the plan, h j k and l act as the arrows" {
