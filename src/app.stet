@@ -1,10 +1,11 @@
 // The state of the program around the chase. This module knows nothing about the screen.
 import ./chase { Chase }
 import ./forecast { Forecast }
-import ./grid { Direction }
+import ./grid { Direction, Tile }
 import ./plan { Plan }
 import ./radio { Request }
 import ./setting { Setting }
+import ./trip { Trip }
 
 // In `ready` the player can study the map, and the clock starts with their first order.
 pub type Mode = ready | running | paused
@@ -17,6 +18,8 @@ pub type App {
   pub readonly mode: Mode = :ready,
   // It's none unless the plan is open.
   pub readonly plan: Plan? = none,
+  // The lane outside the gate whose route the player last kept.
+  kept_gate: Tile? = none,
   pub is_fast: Bool = false,
   pub shows_help: Bool = false,
 }
@@ -74,8 +77,15 @@ pub fn App.select(edit self, direction: Direction) {
   }
 }
 
-// Closes the plan, and makes the call that was selected, if any.
+// Closes the plan, keeps its route, and makes the call that was selected, if any.
 pub fn App.follow_plan(edit self) {
   plan = @plan.take() else panic("the plan is open")
+  if plan.trip() is some(trip) { @kept_gate = trip.goal() }
   if plan.choice.request is some(request) { @call(request) }
+}
+
+// The kept route, from where the van is now. Once she has picked a field, it leads to her gate.
+pub fn App.route(self) -> Trip? {
+  kept = try @kept_gate
+  Trip.quickest(@chase.country, @chase.van, @chase.now, @chase.meeting_gate()?.lane else kept)
 }

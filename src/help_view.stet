@@ -27,7 +27,8 @@ pub fn show() {
     key("", "and each takes effect {game_time.format(radio.delay)} later.")
     key("v", "Plan. Stop the clock, and compare the calls before you spend one.")
     key("", "A rating is the score that you can expect from that choice. It")
-    key("", "assumes that you head for the right gate.")
+    key("", "assumes that you head for the right gate. Enter makes the call,")
+    key("", "and keeps the route to the selected field lit as you drive.")
     key("p  f", "Pause, or fast-forward.")
   })
 

@@ -9,16 +9,20 @@ import ./game_time { ticks_per_minute }
 import ./map_view
 import ./palette
 import ./radio
+import ./trip { Trip }
 import ./weather { level_count }
 
 const heading = Style { bold: true }
 const gauge_width = 10
 
-pub fn show(chase: Chase, forecast: Forecast?) {
+pub fn show(chase: Chase, forecast: Forecast?, route: Trip? = none) {
   ui.column(gap: 1, () => {
     ui.column(() => {
       fuel_gauge(chase)
       ui.label(outlook(chase, forecast))
+      if route is some(trip) {
+        ui.label(van_outlook(trip), style: Style { color: palette.route })
+      }
     })
 
     ui.column(() => wind_table(chase))
@@ -65,6 +69,11 @@ fn range_in_minutes(times: [Int]) -> Text {
   (some(earliest), some(latest)) = (times.min(), times.max()) else panic("a forecast has a landing")
   (low, high) = (earliest / ticks_per_minute, latest.ceil_div(ticks_per_minute))
   if low == high { "{low}" } else { "{low}-{high}" }
+}
+
+// The line stays, blank, at the gate, so that the panel doesn't jump as the van drives past.
+fn van_outlook(trip: Trip) -> Text {
+  if trip.is_over() { "" } else { "Van there by {game_time.format(trip.arrival)}" }
 }
 
 fn wind_table(chase: Chase) {

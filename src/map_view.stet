@@ -104,9 +104,18 @@ fn draw_van(edit frame: Frame, van: Van) {
 const balloon_look = look("()", palette.white, palette.balloon)
 
 // The balloon is placed to the nearest character, which is finer than a tile.
-fn draw_balloon(edit frame: Frame, at: Point) {
+fn draw_balloon(edit frame: Frame, at: Point, route: Trip? = none) {
   column = (at.x * tile_width / grid.units_per_tile - 1).clamp(0, width - 2)
-  frame.put(column, at.tile().y, balloon_look.text, balloon_look.style)
+
+  // Where it hides a whole tile of the route it's lit too, or there'd be a gap without colors.
+  hides_route = column % tile_width == 0 and route is some(trip) and trip.tiles.has(at.tile())
+  lit = Style { color: palette.balloon, background: palette.white, reverse: true }
+  frame.put(
+    column,
+    at.tile().y,
+    balloon_look.text,
+    if hides_route { lit } else { balloon_look.style },
+  )
 }
 
 fn draw_meeting_place(edit frame: Frame, chase: Chase) {
@@ -170,7 +179,7 @@ pub fn draw_chase(edit frame: Frame, chase: Chase, forecast: Forecast?, route: T
 
   if route is some(trip) { draw_route(edit frame, chase.country, trip) }
   draw_meeting_place(edit frame, chase)
-  draw_balloon(edit frame, chase.balloon.at)
+  draw_balloon(edit frame, chase.balloon.at, route)
   draw_van(edit frame, chase.van)
 }
 

@@ -334,6 +334,16 @@ test "without colors, just the route stands out, and it hides no road" (map_numb
   }
 }
 
+test "without colors, the route has no gap wherever the balloon is over it" {
+  var setting = sketches.along_one_lane(8)
+  start = Point { x: 250 * each(0..30), y: 500 }
+  setting.balloon =
+    Balloon.aloft(setting.country.fields, start, setting.balloon.choice.wind) else panic("no field")
+  chase = Chase.new(setting)
+  trip = Trip.quickest(chase.country, chase.van, chase.now, Tile { x: 5, y: 0 })
+  expect lit_tiles(chase, trip) == Set.of(trip.tiles[1..])
+}
+
 // The characters that can't be seen on such a terminal, since they're the color of what's behind.
 fn invisible_marks(support: colors.ColorSupport, draw: fn(edit Frame)) -> Set<Char> {
   var marks = Set<Char>()

@@ -20,6 +20,8 @@ pub fn Trip.quickest(country: Country, van: Van, now: Ticks, goal: Tile) -> Trip
   Trip { tiles, arrival: now + time }
 }
 
+pub fn Trip.goal(self) -> Tile { @tiles[@tiles.size - 1] }
+
 pub fn Trip.is_over(self) -> Bool { @tiles.size == 1 }
 
 // For each tile, how long the van takes to reach one goal once it has driven onto that tile. They

@@ -83,11 +83,12 @@ fn map_and_panel(app: App) {
     ui.canvas(width: map_width, (edit frame) => map_view.draw_plan(edit frame, app.chase, plan))
     plan_view.show(plan)
   } else {
+    route = app.route()
     ui.canvas(
       width: map_width,
-      (edit frame) => map_view.draw_chase(edit frame, app.chase, app.forecast),
+      (edit frame) => map_view.draw_chase(edit frame, app.chase, app.forecast, route),
     )
-    instruments.show(app.chase, app.forecast)
+    instruments.show(app.chase, app.forecast, route)
   }
 }
 
@@ -97,7 +98,7 @@ fn key_hints(app: App) -> Str {
   } else if app.chase.has_met() {
     "n new map  r retry this map  ? help  q quit"
   } else if app.plan is not none {
-    "↑↓ choice  ←→ field  Enter do it  Esc or v close  ? help  q quit"
+    "↑↓ choice  ←→ field  Enter call and keep route  Esc close  ? help  q quit"
   } else {
     "arrows drive  c climb  d descend  v plan  p go  n new  r retry  ? help  q quit"
   }
