@@ -25,6 +25,8 @@ pub type App {
 }
   // The forecast on the screen is never out of date.
   claim @forecast == @chase.forecast()
+  // Nor is the plan, since nothing happens to the chase while it's open.
+  claim if @plan is some(plan) { plan.previews(@chase) }
 
 pub fn App.new(map_number: u32) -> App {
   chase = Chase.new(Setting.new(map_number))
@@ -35,6 +37,8 @@ pub fn App.new(map_number: u32) -> App {
 pub fn random_map_number() -> u32 { u32(Random.below(100_000)) }
 
 pub fn App.is_clock_running(self) -> Bool {
+  claim if @plan is not none { not result }
+
   @mode is :running and not @shows_help and @plan is none and not @chase.has_met()
 }
 
@@ -44,32 +48,53 @@ pub fn App.toggle_pause(edit self) {
 
 // Any order starts the clock, if it was stopped.
 pub fn App.steer(edit self, direction: Direction) {
+  require @plan is none
+
   @mode = :running
   @chase.steer(direction)
 }
 
 pub fn App.brake(edit self) {
+  require @plan is none
+
   @mode = :running
   @chase.brake()
 }
 
 pub fn App.call(edit self, request: Request) {
+  require @plan is none
+  claim @chase == (old @chase).after_call(request) and @mode is :running
+
   @mode = :running
   @chase.call(request)
   @forecast = @chase.forecast()
 }
 
 pub fn App.tick(edit self) {
+  require @plan is none
+
   @chase.tick()
   @forecast = @chase.forecast()
 }
 
-pub fn App.open_plan(edit self) { @plan = Plan.new(@chase) }
+pub fn App.open_plan(edit self) {
+  claim @only_plan_differs(old self) and @plan?.choice == some(:no_call)
 
-pub fn App.close_plan(edit self) { @plan = none }
+  @plan = Plan.new(@chase)
+}
+
+pub fn App.close_plan(edit self) {
+  claim @only_plan_differs(old self) and @plan is none
+
+  @plan = none
+}
+
+spec fn App.only_plan_differs(self, before: App) -> Bool { self == App { ..before, plan: @plan } }
 
 // In the plan, up and down select a choice, and left and right select a field.
 pub fn App.select(edit self, direction: Direction) {
+  claim @only_plan_differs(old self)
+
   edit plan = @plan else panic("the plan is open")
   match direction {
     :north | :south => plan.move_choice(direction.dy)
@@ -79,6 +104,14 @@ pub fn App.select(edit self, direction: Direction) {
 
 // Closes the plan, keeps its route, and makes the call that was selected, if any.
 pub fn App.follow_plan(edit self) {
+  // The forecast that follows is the one that the plan showed.
+  claim old @plan is some(shown) and @plan is none and @forecast == shown.forecast()
+  claim if old @plan?.choice.request is some(request) {
+    @chase == (old @chase).after_call(request) and @mode is :running
+  } else {
+    @chase == old @chase and @mode == old @mode
+  }
+
   plan = @plan.take() else panic("the plan is open")
   if plan.trip() is some(trip) { @kept_gate = trip.goal() }
   if plan.choice.request is some(request) { @call(request) }

@@ -1,4 +1,5 @@
 // What each choice of call would lead to, as far as the crew can tell, and which one is selected.
+import ./balloon { fuel_time }
 import ./chase { Chase }
 import ./country { Country }
 import ./forecast { Chance, Forecast, Landing }
@@ -27,6 +28,10 @@ pub data Prospect { forecast: Forecast?, rating: Int, rows: List<Row> }
 
 pub type Outcome = refused | no_forecast | rated(Prospect)
 
+fn Outcome.forecast(self) -> Forecast? {
+  if self is :rated(prospect) { prospect.forecast } else { none }
+}
+
 pub type Plan {
   // There's one for each choice, in order.
   pub readonly outcomes: [Outcome; 3],
@@ -34,19 +39,49 @@ pub type Plan {
   // The selected field's position among that choice's rows.
   pub readonly row: Size = 0,
 }
+  // A call that she'd refuse is never selected.
+  claim @outcomes[Int(@choice)] is not :refused
 
 pub fn Plan.new(chase: Chase) -> Plan {
+  claim result.previews(chase) and result.choice is :no_call and result.row == 0
+
   Plan {
     outcomes: [outcome_of(chase, :no_call), outcome_of(chase, :climb), outcome_of(chase, :descend)],
+  }
+}
+
+pub spec fn Plan.previews(self, chase: Chase) -> Bool {
+  @outcome(:no_call) is not :refused
+    and @outcome(:no_call).forecast() == chase.forecast()
+    and previews_call(@outcome(:climb), chase, :climb)
+    and previews_call(@outcome(:descend), chase, :descend)
+}
+
+// It has the forecast that this call would bring, unless the radio's rules don't allow the call.
+spec fn previews_call(outcome: Outcome, chase: Chase, request: Request) -> Bool {
+  if chase.balloon.stage is :drifting and chase.radio.allows(request, chase.now, fuel_time) {
+    outcome is not :refused and outcome.forecast() == chase.after_call(request).forecast()
+  } else {
+    outcome is :refused
+  }
+}
+
+// Whatever the real winds are, and whichever field she has in view, the plan is the same.
+pub proof fn plan_uses_only_what_the_crew_knows(a: Chase, b: Chase, choice: Choice) {
+  require a.reports == b.reports and a.radio == b.radio and a.now == b.now
+  require a.country == b.country and a.van == b.van
+  require a.balloon.at == b.balloon.at and a.balloon.stage == b.balloon.stage
+  require a.balloon.stage is :drifting or a.balloon.choice.field == b.balloon.choice.field
+
+  claim if outcome_of(a, choice) returns first {
+    if outcome_of(b, choice) returns second { first == second }
   }
 }
 
 pub fn Plan.outcome(self, choice: Choice) -> Outcome { @outcomes[Int(choice)] }
 
 // The shading and the dots for the selected choice.
-pub fn Plan.forecast(self) -> Forecast? {
-  if @outcome(@choice) is :rated(prospect) { prospect.forecast } else { none }
-}
+pub fn Plan.forecast(self) -> Forecast? { @outcome(@choice).forecast() }
 
 pub fn Plan.rows(self) -> List<Row> {
   if @outcome(@choice) is :rated(prospect) { prospect.rows } else { [] }
@@ -81,14 +116,23 @@ fn outcome_of(chase: Chase, choice: Choice) -> Outcome {
 }
 
 fn outcome_as_it_stands(chase: Chase) -> Outcome {
-  forecast = chase.forecast()
-  expected = chase.certain_landing().map(landing => certainty(landing))
-    else forecast
-    else return :no_forecast
-  rows = expected.chances.map(
-    chance => row_for(chase.country, chase.van, chase.now, chance, expected.landings)
-  )
-  :rated(Prospect { forecast, rating: rating(rows, expected.landings), rows: likeliest(rows) })
+  found = assess(chase.country, chase.van, chase.now, chase.forecast(), chase.certain_landing())
+  if found is some(prospect) { :rated(prospect) } else { :no_forecast }
+}
+
+// Nothing that it's given holds the real weather, or the field that she has in view.
+fn assess(
+  country: Country,
+  van: Van,
+  now: Ticks,
+  forecast: Forecast?,
+  certain: Landing?,
+) -> Prospect? {
+  claim if result is some(prospect) { prospect.forecast == forecast } else { forecast is none }
+
+  expected = try (certain.map(landing => certainty(landing)) else forecast)
+  rows = expected.chances.map(chance => row_for(country, van, now, chance, expected.landings))
+  Prospect { forecast, rating: rating(rows, expected.landings), rows: likeliest(rows) }
 }
 
 // Once she has picked a field, the plan goes by that one flight.
