@@ -5,7 +5,7 @@ import ./grid { Direction, Tile }
 import ./plan { Plan }
 import ./radio { Request }
 import ./setting { Setting }
-import ./trip { Trip }
+import ./trip { Trip, driving_keeps_to_the_times, times_hold }
 
 // In `ready` the player can study the map, and the clock starts with their first order.
 pub type Mode = ready | running | paused
@@ -73,7 +73,18 @@ pub fn App.call(edit self, request: Request) {
 pub fn App.tick(edit self) {
   require @plan is none
 
+  // Following a route gets the van there just when it said, and no drive is quicker.
+  claim if not (old @chase).has_met() {
+    times_hold(@chase.country, old @chase.van, @chase.van, old @chase.now)
+  }
+
   @chase.tick()
+  prove if not (old @chase).has_met() {
+    times_hold(@chase.country, old @chase.van, @chase.van, old @chase.now)
+  } by {
+    driving_keeps_to_the_times(@chase.country, old @chase.van, @chase.van, old @chase.now)
+  }
+
   @forecast = @chase.forecast()
 }
 
@@ -119,6 +130,16 @@ pub fn App.follow_plan(edit self) {
 
 // The kept route, from where the van is now. Once she has picked a field, it leads to her gate.
 pub fn App.route(self) -> Trip? {
+  claim (result is none) == (@kept_gate is none)
+  claim if result is some(trip) and @kept_gate is some(kept) {
+    trip.is_quickest(
+      @chase.country,
+      @chase.van,
+      @chase.now,
+      if @chase.meeting_gate() is some(gate) { gate.lane } else { kept },
+    )
+  }
+
   kept = try @kept_gate
   Trip.quickest(@chase.country, @chase.van, @chase.now, @chase.meeting_gate()?.lane else kept)
 }

@@ -23,6 +23,10 @@ pub table Choice | title: Str | request: Request? {
 // A field that she may land in, with the van's trip to its gate and her earliest touchdown there.
 pub data Row { field: Size, percent: Int, trip: Trip, touchdown: Ticks }
 
+spec fn Row.has_quickest_trip(self, country: Country, van: Van, now: Ticks) -> Bool {
+  country.fields.get(@field)?.gate is some(gate) and @trip.is_quickest(country, van, now, gate.lane)
+}
+
 // `forecast` is none once she has picked a field.
 pub data Prospect { forecast: Forecast?, rating: Int, rows: List<Row> }
 
@@ -44,6 +48,11 @@ pub type Plan {
 
 pub fn Plan.new(chase: Chase) -> Plan {
   claim result.previews(chase) and result.choice is :no_call and result.row == 0
+  claim every outcome in result.outcomes {
+    if outcome is :rated(prospect) {
+      every row in prospect.rows { row.has_quickest_trip(chase.country, chase.van, chase.now) }
+    }
+  }
 
   Plan {
     outcomes: [outcome_of(chase, :no_call), outcome_of(chase, :climb), outcome_of(chase, :descend)],
@@ -129,6 +138,9 @@ fn assess(
   certain: Landing?,
 ) -> Prospect? {
   claim if result is some(prospect) { prospect.forecast == forecast } else { forecast is none }
+  claim if result is some(prospect) {
+    every row in prospect.rows { row.has_quickest_trip(country, van, now) }
+  }
 
   expected = try (certain.map(landing => certainty(landing)) else forecast)
   rows = expected.chances.map(chance => row_for(country, van, now, chance, expected.landings))
@@ -145,6 +157,8 @@ fn certainty(landing: Landing) -> Forecast {
 }
 
 fn row_for(country: Country, van: Van, now: Ticks, chance: Chance, landings: [Landing]) -> Row {
+  claim result.has_quickest_trip(country, van, now)
+
   gate = country.fields[chance.field].gate else panic("she only lands where there's a gate")
   touchdowns = landings.filter(each => each.field == chance.field).map(each => each.touchdown)
   Row {
