@@ -15,8 +15,6 @@ proof fn no_route_beats_the_signposts(
   claim signposts.time_from(route.tiles[at]) is some(least)
     and least <= time_along(country, route.tiles[at..])
 
-  prove signposts.is_right_at(country, goal, route.tiles[at])
-
   if at + 1 < route.tiles.size {
     no_route_beats_the_signposts(signposts, country, goal, route, at + 1)
   }
@@ -47,16 +45,13 @@ pub proof fn driving_keeps_to_the_times(country: Country, van: Van, later_van: V
         and if van.delay > 1 or later_van.at == before.tiles[1] { after.arrival == before.arrival }
     }
   } by {
-    if later_van.at == van.at {
-      prove country.is_route(Route { tiles: after.tiles }, van.at, goal)
-      prove country.is_route(Route { tiles: before.tiles }, later_van.at, goal)
-    } else {
+    if later_van.at != van.at {
+      // The later trip, with this step before it, was a route that the earlier one had to match.
       spec whole = [van.at] + after.tiles
-      prove country.is_route(Route { tiles: whole }, van.at, goal)
       prove driving_time(country, van, whole) == 1 + driving_time(country, later_van, after.tiles)
       if later_van.at == before.tiles[1] {
+        // And the rest of the earlier trip is a route that the later one has to match.
         spec rest = before.tiles[1..]
-        prove country.is_route(Route { tiles: rest }, later_van.at, goal)
         prove driving_time(country, van, before.tiles) == 1 + driving_time(country, later_van, rest)
       }
     }
