@@ -30,6 +30,12 @@ fn main() {
   terminal.add("\r".bytes)
   wait_for(terminal, edit screen, "when you're ready")
 
+  // Look at the plan and close it with a bare Escape.
+  terminal.add("v".bytes)
+  wait_for(terminal, edit screen, "►No call")
+  terminal.add("\x1b".bytes)
+  wait_for(terminal, edit screen, "when you're ready")
+
   // Make a call, and fast-forward through a whole flight.
   terminal.add("cf".bytes)
   wait_for(terminal, edit screen, "● ● ○")
