@@ -13,11 +13,17 @@ It needs a UTF-8 terminal of at least 80 by 24. A chase takes up to about a minu
 | arrows, or `h` `j` `k` `l` | Drive. The van follows bends by itself. Press early, and it takes the next turn that way |
 | space | Stop |
 | `c`, `d` | Ask her to climb or descend into another wind. You have three calls, and each takes effect two game minutes later. If she has picked a field by then, it's given back |
+| `v` | Plan. Stop the clock, and see where each call would take her before you spend one |
 | `p`, `f` | Pause, fast-forward |
 | `n`, `r` | New map, or retry this one, whenever the clock is stopped |
 | `?`, `q` | Help, quit |
 
 Shaded fields are where she may land, and white dots are her course if the reported winds hold. They won't. When the reported winds lead to no field, the dots follow a nearby guess that does. If the forecast is somewhere that you can't reach in time, use the radio. Every map can be played for full marks, though it may take a retry to learn its winds.
+
+## The plan
+Up and down select No call, Climb or Descend, and the map shows the forecast that you'd get. Each choice has a rating, which is your mean score over the flights that the forecast tries, assuming that you head for the right gate. Below are its likeliest fields, lettered on the map, each with its chance, the earliest that the van can be at its gate, and her earliest touchdown there. Left and right select a field, and light a quickest route to its gate.
+
+Escape or `v` closes the plan and changes nothing. Enter makes the call, if any, and keeps the route lit as you drive, with the time that you'd be there. You still steer. Once she picks her field, the route leads to her gate instead. On the result, ↑ and ↓ mark where your calls took effect.
 
 ## What's proved
 - **Her field.** She only lands in the middle of a clear field that has a gate, and no such field was nearer and downwind when she picked it. A tie goes to the one that's listed first. Downwind is by the wind that last carried her, and she never changes her mind.
@@ -29,6 +35,8 @@ Shaded fields are where she may land, and white dots are her course if the repor
 - **The forecast.** It depends on the reports, the calls, the map, the time and her position, and never on the real weather. It only names clear fields that have gates, and the one that the game keeps for the screen is never out of date.
 - **The radio.** She stays at 600 m until she's called, and there are at most three calls. Each moves her one level from exactly two minutes later, unless she has picked a field by then. Those calls, and no others, are given back as she picks it. She takes no call after that, so one that's given back never buys a fourth. Nor does it change where or when she lands. A call that the rules allow is never refused, and one that's refused costs nothing.
 - **The van.** It moves a tile at a time, only onto a lane or a ford, and stays at least 30 seconds on a lane that it drives onto, or two minutes on a ford. If it's steered toward a road beside it, it goes there as soon as that time is up, unless it's stopped or steered toward another road beside it first. It stays where it's parked, and can't leave her gate once she has picked the field.
+- **The plan.** Opening it, selecting in it and closing it change nothing else, and the clock doesn't run while it's open. It never depends on the real weather, or on the field that she has in view before she picks. It has just the forecast that each call would bring, and Enter makes that call and brings that forecast. It refuses just the calls that she would, and never selects one of those.
+- **The route.** The route for each field in the plan, and the kept one, lead by road from the van to their gate. A kept one leads to her gate once she has picked a field. A van that follows a route without delay is there at exactly the route's time, and no drive gets it there sooner.
 - **The tracks.** Hers has her position at each tick up to her touchdown, and the van's has each tile that it moved to.
 - **The score.** The clock runs until she's down and the van is at her gate. Her wait is the time from her touchdown until the van arrived, or nothing if it was early. That costs 8 points a minute, rounded against you and stopping at 0. Only no wait at all scores 100, and a longer wait never scores more.
 
@@ -36,15 +44,16 @@ Shaded fields are where she may land, and white dots are her course if the repor
 - They end at the game's state. Nothing about the keys, which order each one gives, the real-time pace or the screen is proved.
 - They don't say that the forecast is any good, or that there is one.
 - They go by the map's list of fields. That a clear field's tiles are all grass, with no river or lane across them, is only tested.
-- They don't rule out a panic, or show that the search for a map ends.
+- They don't rule out a panic, or show that the search for a map or a route ends.
 - They share a few small functions with the code, which are only tested: a field's middle, how a wind carries her, the height of each level, which way is north, what's on a tile, and which wind blows when.
 
 ## What's only tested
 - On generated maps: that all the roads join up, that there are fords and dead ends, that she's down within the hour, and that full marks are possible. The last is also checked as each map is made.
 - How the van follows bends, keeps an early turn for later, and stops at a junction or a dead end.
 - The forecast's chances: that they spread wider as a report ages, and that she flies the forecast course if the winds hold.
-- The keys, what she says, and what the screen shows: roads, gates, shading, winds, fuel, the calls, the countdown, both tracks and the result. That includes that it doesn't give away an unreported wind, or the field that she has in view. Of its colors, the tests only check that no mark on the map is the color of its background, with 16 or 256 of them, and that the lane outside her gate stands out with none.
+- The plan's ratings and touchdown times, which fields it lists and in what order, and how the selections move. That Enter keeps the selected route, that it stays kept, and that it doesn't switch to an equally quick one as it's followed.
+- The keys, what she says, and what the screen shows: roads, gates, shading, winds, fuel, the calls, the countdown, the range of landing times, the plan, the route, both tracks, the marks for calls and the result. That includes that it doesn't give away an unreported wind, or the field that she has in view. Of its colors, the tests only check that no mark on the map is the color of its background, with 16 or 256 of them, and that the route and the lane outside her gate stand out with none.
 - That the help fits, with nothing of the map or the panel beside it.
 
 ## The code
-src/chase.stet ties the rules together, and knows nothing about the screen. src/setting.stet makes up the country and the weather, and src/view.stet has the screen and the keys. src/proofs has the lemmas about roads and about her way down.
+src/chase.stet ties the rules together, and knows nothing about the screen. src/setting.stet makes up the country and the weather, src/plan.stet weighs up the calls, src/trip.stet finds the van's route, and src/view.stet has the screen and the keys. src/proofs has the lemmas about roads, routes and her way down.
