@@ -1,4 +1,5 @@
-import ./grid { Direction, Tile }
+import ./crew
+import ./grid { Tile }
 import ./setting { Setting }
 import ./sketches
 import ./weather { Weather }
@@ -79,14 +80,10 @@ test "a choice with no forecast has no rating, fields or route" {
   expect plan.rows() == [] and plan.trip() is none
 }
 
-// Drives to a gate from here, steering before every tick, and returns when the van got there.
+// Drives the quickest way to a gate, and returns when the van got there.
 fn Chase.drive_to(edit self, gate: Tile) -> Ticks {
   while @van.at != gate {
-    next = Trip.quickest(@country, @van, @now, gate).tiles[1]
-    if @van.delay <= 1 {
-      @steer(Direction.all.filter(way => @van.at.toward(way) == next)[0])
-    }
-
+    if @van.delay <= 1 and crew.way_to(self, gate) is some(way) { @steer(way) }
     @tick()
   }
 
