@@ -1,7 +1,7 @@
 # Notes
 
 ## Open questions about the spec
-None.
+- May a call's mark use winds that haven't been reported? The ticket asks for the tile "where she'll be", but the plan has to show the same mark, and it knows no more than I do (rules 3, 10 and 14). So the mark goes by the reports. It's exact while her reported wind holds, and it may move if that wind is out of date.
 
 ## Rules that must always hold
 1. She lands in the nearest clear field downwind that has a gate, and never in crops, woods, water or among livestock.
@@ -16,6 +16,9 @@ None.
 10. Looking at the plan never changes the chase, and the plan knows no more than I do.
 11. What the plan shows for a call is exactly the forecast that I get by making that call then.
 12. Following the lit route without delay gets the van there at exactly the time shown, and no drive is quicker.
+13. A call's mark changes nothing else: not her flight, the forecast, the ratings or the score.
+14. The mark that the plan shows for a call is the one that I get by making that call then.
+15. There's never more than one such mark on the map, and there's none from the moment that she picks her field until the result.
 
 ## Other rules
 - A field is downwind if its middle is within 45° of the wind, and "nearest" is measured to that middle. Of two fields that are equally near, she takes the one that the map lists first.
@@ -38,6 +41,9 @@ None.
 - Closing the plan leaves everything as it was, including whether the clock runs. Enter makes a call just as `c` or `d` would, and on No call it leaves the clock as it was. Only the arrows, `h` `j` `k` `l`, Enter, Escape, `v`, `?` and `q` work in the plan.
 - A kept route is always a quickest way from where the van now is, and doesn't switch to an equally quick one while I follow it. It never steers or stops the van. The panel says "Van there by 20:05", except while the van is at that gate.
 - The route keeps to its gate until I keep another, so Enter on a choice with no forecast leaves it alone. Once she picks her field, it leads to her gate instead. There's none until I keep one, on the result, or after a retry or a new map.
+- While a call is still to take effect, ↑ or ↓ marks the tile that the latest report of her wind would carry her to by then, and the panel's line begins with the same arrow. If that's off the map, the mark is on the nearest tile at the edge. It stays even if there's no forecast, or the forecast has her picking a field first, so it isn't always on the dots.
+- In the plan, Climb and Descend show that call's mark, and No call shows that of a call that's still to take effect.
+- That mark is the right-hand character of its tile, as on the result, and is lit where it's on the route. Only a gate, a field's chance or letter, the balloon or the van may cover it.
 - The result marks her track with ↑ or ↓ where each call took effect. Only the balloon, the van or a later mark may cover one.
 - The van starts at the gate of the field that she takes off from.
 - A tile is 250 m. The van takes 30 seconds for a tile of lane, and two minutes for a ford. It stops at a dead end, and at a T-junction if no turn has been chosen.
