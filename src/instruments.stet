@@ -103,7 +103,8 @@ fn radio_status(chase: Chase) {
     ui.label("No more changes")
   } else if chase.radio.pending(chase.now) is some(call) {
     wait = game_time.format(call.made_at + radio.delay - chase.now)
-    ui.label("To {weather.height(call.level)} m in {wait}", style: Style { color: palette.van })
+    line = "{map_view.call_arrow(call.request)} To {weather.height(call.level)} m in {wait}"
+    ui.label(line, style: Style { color: palette.van })
   } else {
     ui.label("Each takes {game_time.format(radio.delay)}")
   }

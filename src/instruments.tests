@@ -85,6 +85,18 @@ test "once she has picked a field, the panel offers no call and says when the va
   expect lines[4..8].all(line => line.starts_with(" ") and line.ends_with(" -"))
 }
 
+test "a call's line begins with its arrow, until the call takes effect" {
+  (request, time, line) = each(
+    (radio.Request.climb, 0, "↑ To 900 m in 2:00"),
+    (:descend, 23, "↓ To 300 m in 0:05"),
+    (:climb, 24, "Each takes 2:00"),
+  )
+  var chase = Chase.new(sketches.along_one_lane(20))
+  chase.call(request)
+  run_until(edit chase, time)
+  expect panel(chase)[10] == line
+}
+
 test "the panel says so if no reported wind leads to a field" {
   weather = Weather { spells: [[Wind { east: -50, south: 0 }; 4]] }
   expect panel(Chase.new(Setting { ..sketches.along_one_lane(20), weather }))[1] == "No forecast"

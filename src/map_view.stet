@@ -7,7 +7,7 @@ import ./forecast { Forecast }
 import ./grid { Direction, Point, Tile, whole_map }
 import ./palette
 import ./plan { Plan, letter }
-import ./radio
+import ./radio { Request }
 import ./trip { Trip }
 import ./van { Van }
 
@@ -116,6 +116,11 @@ fn draw_balloon(edit frame: Frame, at: Point, route: Trip? = none) {
     balloon_look.text,
     if hides_route { lit } else { balloon_look.style },
   )
+}
+
+pub table call_arrow(request: Request) -> Str {
+  :climb   => "↑"
+  :descend => "↓"
 }
 
 fn draw_meeting_place(edit frame: Frame, chase: Chase) {
@@ -233,12 +238,7 @@ fn draw_calls(edit frame: Frame, chase: Chase) {
   style = Style { color: palette.white, background: palette.black, bold: true }
   for call in chase.radio.calls {
     tile = chase.flight[call.made_at + radio.delay].tile()
-    frame.put(
-      tile.x * tile_width + 1,
-      tile.y,
-      if call.request is :climb { "↑" } else { "↓" },
-      style,
-    )
+    frame.put(tile.x * tile_width + 1, tile.y, call_arrow(call.request), style)
   }
 }
 

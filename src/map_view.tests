@@ -4,7 +4,6 @@ import ./balloon { Balloon }
 import ./crew
 import ./forecast { Chance }
 import ./grid { Area }
-import ./radio { Request }
 import ./setting { Setting }
 import ./sketches
 import ./weather { Weather }
