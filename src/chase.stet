@@ -1,7 +1,7 @@
 // One chase, from start to finish. It knows nothing about the screen or the real clock.
 import ./balloon { Balloon, Stage, fuel_time, steps_down }
 import ./country { Country, Gate, a_step_joins, gates_stay_in_reach, is_road_step }
-import ./forecast { Forecast, Knowledge, Landing }
+import ./forecast { CallMark, Forecast, Knowledge, Landing }
 import ./game_time { Ticks, ticks_per_minute }
 import ./grid { Direction, Point, Tile }
 import ./radio { Call, Radio, Refusal, Request }
@@ -358,8 +358,16 @@ pub fn Chase.forecast(self) -> Forecast? {
   }
 
   if @balloon.stage is not :drifting { return none }
-  known = Knowledge { now: @now, position: @balloon.at, radio: @radio, reports: @reports }
-  forecast.make(@country.fields, known)
+  forecast.make(@country.fields, @knowledge())
+}
+
+// Where the call that's still to take effect will do so, as far as the crew can tell.
+pub fn Chase.call_mark(self) -> CallMark? {
+  if @balloon.stage is :drifting { forecast.call_mark(@knowledge()) } else { none }
+}
+
+fn Chase.knowledge(self) -> Knowledge {
+  Knowledge { now: @now, position: @balloon.at, radio: @radio, reports: @reports }
 }
 
 // Whatever the real winds are, or are going to be, the same reports give the same forecast.

@@ -6,8 +6,8 @@
 import ./balloon { Balloon, fuel_time }
 import ./country { Field }
 import ./game_time { Ticks, ticks_per_minute }
-import ./grid { Point }
-import ./radio { Radio }
+import ./grid { Point, Tile }
+import ./radio { Radio, Request }
 import ./reports { Report, Reports }
 import ./wind { Wind }
 
@@ -114,3 +114,15 @@ fn Guess.wind(self, report: Report, time: Ticks) -> Wind {
 
 // How many degrees a report of this age is typically out by.
 fn doubt(age: Int) -> F64 { 5.0 * (F64(age) / F64(ticks_per_minute)).sqrt() }
+
+pub data CallMark { tile: Tile, request: Request }
+
+// Where she'll be when the pending call takes effect, if the report of her wind holds. No trial's
+// track is used, since the call stands even if they all pick a field first, or find none.
+pub fn call_mark(known: Knowledge) -> CallMark? {
+  call = try known.radio.pending(known.now)
+  wait = call.made_at + radio.delay - known.now
+  wind = known.reports.latest[known.radio.level_at(known.now)].wind
+  place = Point { x: known.position.x + wait * wind.east, y: known.position.y + wait * wind.south }
+  CallMark { tile: place.tile().nearest_on_map(), request: call.request }
+}

@@ -1,7 +1,5 @@
 import ./balloon { fuel_time }
 import ./chase { Chase }
-import ./grid { Tile }
-import ./radio { Request }
 import ./setting { Setting }
 import ./sketches { plot }
 import ./weather { Weather }
@@ -147,4 +145,52 @@ test "if the winds hold, the forecast at each tick around a change of level is h
   }
 
   for (made_at, made) in forecasts { expect made?.track == some(copy chase.flight[made_at + 1..]) }
+}
+
+test "if the winds hold, each call's mark stays on the tile where it takes effect" (
+  map_number: u32,
+  calls: [(u8, Request); 6],
+) {
+  var setting = Setting.new(map_number)
+  setting.weather = Weather { spells: [setting.weather.spells[0]] }
+  var chase = Chase.new(setting), marks = List<CallMark?>()
+  while chase.balloon.stage is :drifting {
+    for call in calls.filter(each => each.0 == chase.now) { chase.call(call.1) }
+    marks.push(chase.call_mark())
+    chase.tick()
+  }
+
+  expect chase.call_mark() is none
+  for call in chase.radio.calls {
+    expected = CallMark { tile: chase.flight[call.made_at + 24].tile(), request: call.request }
+    for time in call.made_at..call.made_at + 24 { expect marks[time] == expected }
+  }
+}
+
+test "a call's mark goes by the report of her wind, until a newer one arrives" {
+  // The wind turns at 3:00, and she reports that at 4:00.
+  spells = [[Wind { east: 50, south: 0 }; 4], [Wind { east: 150, south: 0 }; 4]]
+  var chase = Chase.new(Setting { ..sketches.along_one_lane(20), weather: Weather { spells } })
+  for _ in 0..36 { chase.tick() }
+  chase.call(:climb)
+  expect chase.call_mark()?.tile == Tile { x: 3, y: 1 }
+  for _ in 36..48 { chase.tick() }
+  expect chase.call_mark()?.tile == Tile { x: 5, y: 1 }
+  for _ in 48..60 { chase.tick() }
+  expect chase.balloon.at.tile() == Tile { x: 5, y: 1 } and chase.call_mark() is none
+}
+
+test "a call's mark stays at the edge if the reported wind would carry her off the map" {
+  (east, south, x, y) =
+    each((900, 0, 28, 10), (-900, 0, 0, 10), (50, 900, 15, 20), (0, -900, 14, 0))
+  reports = Reports.at_launch(Weather { spells: [[Wind { east, south }; 4]] })
+  var known = Knowledge { ..knowledge_at(0, 14), reports }
+  known.radio.call(:descend, 0, fuel_time)
+  expect call_mark(known) == CallMark { tile: Tile { x, y }, request: :descend }
+}
+
+test "a call has its mark even if there's no forecast" {
+  var known = knowledge_at(0, 26)
+  known.radio.call(:climb, 0, fuel_time)
+  expect make(wall, known) is none and call_mark(known)?.tile == Tile { x: 27, y: 10 }
 }

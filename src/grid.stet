@@ -23,6 +23,10 @@ pub data Tile { x: Int, y: Int }
 
 pub fn Tile.is_on_map(self) -> Bool { 0 <= @x < columns and 0 <= @y < rows }
 
+pub fn Tile.nearest_on_map(self) -> Tile {
+  Tile { x: @x.clamp(0, columns - 1), y: @y.clamp(0, rows - 1) }
+}
+
 pub fn Tile.toward(self, direction: Direction) -> Tile {
   Tile { x: @x + direction.dx, y: @y + direction.dy }
 }
