@@ -3,7 +3,7 @@ import extra/term_ui as ui
 import extra/tui { Frame, Run, Style }
 import ./chase { Chase }
 import ./country { Country, Cover, Field, Gate }
-import ./forecast { Forecast }
+import ./forecast { CallMark, Forecast }
 import ./grid { Direction, Point, Tile, whole_map }
 import ./palette
 import ./plan { Plan, letter }
@@ -150,13 +150,16 @@ fn shade(percent: Int) -> Look {
   look(text, palette.forecast, palette.forecast_ground)
 }
 
+fn draw_shading(edit frame: Frame, field: Field, percent: Int) {
+  gate = field.gate else panic("she only lands where there's a gate")
+  for tile in field.area.tiles() {
+    if tile != gate.inside { paint(edit frame, tile, shade(percent)) }
+  }
+}
+
 fn draw_chance(edit frame: Frame, field: Field, percent: Int) {
   area = field.area
   gate = field.gate else panic("she only lands where there's a gate")
-  for tile in area.tiles() {
-    if tile != gate.inside { paint(edit frame, tile, shade(percent)) }
-  }
-
   if percent >= 15 {
     row = if gate.inside.y == area.top { area.top + 1 } else { area.top }
     style = Style { color: palette.white, background: palette.forecast, bold: true }
@@ -165,11 +168,27 @@ fn draw_chance(edit frame: Frame, field: Field, percent: Int) {
 }
 
 // Reverse video needs no colors, and leaves the fords and the side roads plain to see.
+const route_style = Style { color: palette.route, background: palette.black, reverse: true }
+
 fn draw_route(edit frame: Frame, country: Country, trip: Trip) {
-  lit = Style { color: palette.route, background: palette.black, reverse: true }
   for tile in trip.tiles {
-    paint(edit frame, tile, Look { ..ground_look(country, tile), style: lit })
+    paint(edit frame, tile, Look { ..ground_look(country, tile), style: route_style })
   }
+}
+
+const arrow_style = Style { color: palette.white, background: palette.black, bold: true }
+
+// It takes the tile's second character, since the first shows every way that a road leads.
+fn draw_arrow(edit frame: Frame, tile: Tile, request: Request, style: Style = arrow_style) {
+  frame.put(tile.x * tile_width + 1, tile.y, call_arrow(request), style)
+}
+
+// It leaves a gate whole, and is lit where it's on the route, so that that has no gap.
+fn draw_call_mark(edit frame: Frame, country: Country, mark: CallMark, route: Trip?) {
+  if country.fields.any(field => field.gate?.inside == some(mark.tile)) { return }
+  is_on_route = route is some(trip) and trip.tiles.has(mark.tile)
+  style = if is_on_route { Style { ..route_style, bold: true } } else { arrow_style }
+  draw_arrow(edit frame, mark.tile, mark.request, style)
 }
 
 pub fn draw_chase(edit frame: Frame, chase: Chase, forecast: Forecast?, route: Trip? = none) {
@@ -178,11 +197,18 @@ pub fn draw_chase(edit frame: Frame, chase: Chase, forecast: Forecast?, route: T
   if forecast is some(expected) {
     draw_flight(edit frame, chase.country, expected.track, "∙∙", palette.white)
     for chance in expected.chances {
-      draw_chance(edit frame, chase.country.fields[chance.field], chance.percent)
+      draw_shading(edit frame, chase.country.fields[chance.field], chance.percent)
     }
   }
 
   if route is some(trip) { draw_route(edit frame, chase.country, trip) }
+  if chase.call_mark() is some(mark) { draw_call_mark(edit frame, chase.country, mark, route) }
+  if forecast is some(expected) {
+    for chance in expected.chances {
+      draw_chance(edit frame, chase.country.fields[chance.field], chance.percent)
+    }
+  }
+
   draw_meeting_place(edit frame, chase)
   draw_balloon(edit frame, chase.balloon.at, route)
   draw_van(edit frame, chase.van)
@@ -235,10 +261,8 @@ pub fn draw_result(edit frame: Frame, chase: Chase) {
 
 // Marks her track where each call took effect. One that didn't has been given back by now.
 fn draw_calls(edit frame: Frame, chase: Chase) {
-  style = Style { color: palette.white, background: palette.black, bold: true }
   for call in chase.radio.calls {
-    tile = chase.flight[call.made_at + radio.delay].tile()
-    frame.put(tile.x * tile_width + 1, tile.y, call_arrow(call.request), style)
+    draw_arrow(edit frame, chase.flight[call.made_at + radio.delay].tile(), call.request)
   }
 }
 

@@ -96,6 +96,7 @@ test "a likelier field is shaded darker, and shows its chance without hiding its
   country.add_field(field)
   picture = Picture.of((edit frame) => {
     draw_country(edit frame, country)
+    draw_shading(edit frame, field, percent)
     draw_chance(edit frame, field, percent)
   })
 
@@ -137,6 +138,50 @@ test "the plan letters each listed field, and hides no gate or chance" (
 
   plain = Picture.of((edit frame) => draw_chase(edit frame, chase, plan.forecast()))
   for tile in plain.tiles_with("#%0123456789") { expect picture.at(tile) == plain.at(tile) }
+}
+
+test "a call's mark takes one character, and leaves the way that a road leads" {
+  (sketch, text) = each(
+    (".+.\n.+.\n.+.", "┃↓"),
+    ("...\n+++", "━↓"),
+    (".+.\n.++", "┗↓"),
+    (".+.\n+++\n.+.", "╋↓"),
+    ("...\n+=+", "╍↓"),
+    (".+.\n.=.\n.+.", "╏↓"),
+    ("...", ":↓"),
+  )
+  country = sketches.roads(sketch)
+  mark = CallMark { tile: Tile { x: 1, y: 1 }, request: :descend }
+  picture = Picture.of((edit frame) => {
+    draw_country(edit frame, country)
+    draw_call_mark(edit frame, country, mark, none)
+  })
+
+  expect picture.at(mark.tile) == text
+}
+
+// The chase just after a climb is called, in a wind that puts its mark on this tile.
+fn with_mark_on(setting: Setting, tile: Tile) -> Chase {
+  (from, to) = (setting.balloon.at, tile.middle())
+  wind = Wind { east: (to.x - from.x) / 24, south: (to.y - from.y) / 24 }
+  var chase = Chase.new(Setting { ..setting, weather: Weather { spells: [[wind; 4]] } })
+  chase.call(:climb)
+  chase
+}
+
+test "on any tile, a call's mark shows unless it's covered, and changes no other character" {
+  setting = Setting.new(each(4, 12))
+  uncalled = Chase.new(setting)
+  plan = Plan.new(uncalled)
+  (expected, route) = (plan.forecast(), plan.trip())
+  plain = Picture.of((edit frame) => draw_chase(edit frame, uncalled, expected, route))
+  for tile in whole_map.tiles() {
+    chase = with_mark_on(setting, tile)
+    var marked = copy plain
+    edit place = marked.rows[tile.y][2 * tile.x + 1]
+    if not "#▸%0123456789()[]".contains("{place}") { place = '↑' }
+    expect Picture.of((edit frame) => draw_chase(edit frame, chase, expected, route)) == marked
+  }
 }
 
 test "the van points the way that it will go" {
@@ -355,12 +400,23 @@ fn invisible_marks(support: colors.ColorSupport, draw: fn(edit Frame)) -> Set<Ch
   marks
 }
 
+test "a call's mark on the route is lit with it, and can be seen with any colors" {
+  chase = with_mark_on(sketches.along_one_lane(8), Tile { x: 3, y: 0 })
+  trip = Trip.quickest(chase.country, chase.van, chase.now, Tile { x: 5, y: 0 })
+  row = as_shown(:no_color, (edit frame) => draw_chase(edit frame, chase, none, trip))[0]
+  expect row.filter(run => run.style.reverse).map(run => run.text).join("") == "━━━━━↑━━━━"
+  support = each(colors.ColorSupport.ansi16, :ansi256)
+  expect invisible_marks(support, (edit frame) => draw_chase(edit frame, chase, none, trip))
+    == Set()
+}
+
 test "with 16 colors, a hedge doesn't look like clear grass" {
   expect invisible_marks(:ansi16, (edit frame) => draw_country(edit frame, Country.new())) == Set()
 }
 
 test "every mark on the map and the result can be seen, with 16 colors or 256" (map_number: u32) {
   at_launch = Chase.new(Setting.new(map_number))
+  called = at_launch.after_call(:climb)
   var landed = after_touchdown(Setting.new(map_number))
   gate = landed.meeting_gate() else panic("she's down")
   while not landed.has_met() {
@@ -374,6 +430,7 @@ test "every mark on the map and the result can be seen, with 16 colors or 256" (
         support,
         (edit frame) => draw_chase(edit frame, at_launch, at_launch.forecast()),
       ),
+      invisible_marks(support, (edit frame) => draw_chase(edit frame, called, called.forecast())),
       invisible_marks(support, (edit frame) => draw_chase(edit frame, landed, none)),
       invisible_marks(
         support,

@@ -759,3 +759,88 @@ test "the panel gives no time while the van is at the kept gate, and the van doe
   game.wait(6)
   game.expect_shown(["Van there by"])
 }
+
+// Each arrow on the map, with its tile.
+fn Game.marks(edit self) -> List<Text> {
+  var marks = List<Text>()
+  for y, line in @screen().lines()[1..=grid.rows] {
+    for column, mark in line.char_list().first_items(map_view.width) {
+      if mark is '↑' | '↓' { marks.push("{mark} {column / map_view.tile_width}, {y}") }
+    }
+  }
+
+  marks
+}
+
+test "a call is marked on the map until it takes effect" {
+  var game = Game.new(12)
+  expect game.marks() == []
+  game.press("c")
+  for (clock, wait) in [("0:00", "2:00"), ("0:30", "1:30")] {
+    game.wait_until(clock)
+    expect game.marks() == ["↑ 23, 15"] and game.panel().has("↑ To 900 m in {wait}")
+  }
+
+  game.wait_until("2:00")
+  expect game.marks() == [] and game.panel().has("Each takes 2:00")
+}
+
+test "a call that she refuses leaves the mark that's already there" {
+  var game = Game.new(12)
+  game.press("c")
+  game.wait_until("0:30")
+  game.press("d")
+  expect game.marks() == ["↑ 23, 15"]
+  game.press("v")
+  expect game.panel()[1].starts_with("►No call") and game.marks() == ["↑ 23, 15"]
+}
+
+test "only the latest call is marked, and a retry has no mark" {
+  var game = Game.new(12)
+  game.press("c")
+  game.wait_until("6:00")
+  game.press("c")
+  expect game.marks() == ["↑ 21, 10"] and game.panel().has("↑ To 1200 m in 2:00")
+  game.press("pr")
+  expect game.marks() == []
+}
+
+test "a call that's too late has no mark" {
+  var game = Game.new(12)
+  game.wait_until("16:00")
+  game.press("c")
+  expect game.screen().contains("Too late for that") and game.marks() == []
+}
+
+test "the mark goes when its call is given back, and isn't on the result" {
+  var game = Game.new(76)
+  game.wait_until("11:00")
+  game.press("c")
+  expect game.marks().size == 1
+  game.wait_until("12:20")
+  expect game.app.chase.call_mark() is not none
+  game.wait_until("12:25")
+  while game.app.chase.balloon.stage is not :down(_) {
+    expect game.marks() == []
+    game.wait(1)
+  }
+
+  expect game.marks() == []
+  game.play(start: 0)
+  expect game.screen().contains("FINISHED") and game.marks() == []
+}
+
+test "a call's mark doesn't give away a change of wind that's still to come" (map_number: u32) {
+  setting = Setting.new(map_number)
+  var altered = copy setting
+  altered.weather.spells[1] = [Wind { east: 0, south: 0 }; 4]
+
+  // The call is made at 2:55, and the two winds part at 3:00.
+  var real = Chase.new(setting), other = Chase.new(altered)
+  for _ in 0..35 {
+    real.tick()
+    other.tick()
+  }
+
+  expect picture_of(real.after_call(:climb)) == picture_of(other.after_call(:climb))
+}
