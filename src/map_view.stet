@@ -216,7 +216,7 @@ pub fn draw_chase(edit frame: Frame, chase: Chase, forecast: Forecast?, route: T
 
 // The chase as it would look after the selected choice, with its fields lettered.
 pub fn draw_plan(edit frame: Frame, chase: Chase, plan: Plan) {
-  draw_chase(edit frame, chase, plan.forecast(), plan.trip())
+  draw_chase(edit frame, plan.choice.made_in(chase), plan.forecast(), plan.trip())
   for position, row in plan.rows() {
     draw_letter(edit frame, chase.country.fields[row.field], letter(position))
   }

@@ -136,7 +136,8 @@ test "the plan letters each listed field, and hides no gate or chance" (
       .contains("ABCDEF"[position..=position])
   }
 
-  plain = Picture.of((edit frame) => draw_chase(edit frame, chase, plan.forecast()))
+  chosen = plan.choice.made_in(chase)
+  plain = Picture.of((edit frame) => draw_chase(edit frame, chosen, plan.forecast()))
   for tile in plain.tiles_with("#%0123456789") { expect picture.at(tile) == plain.at(tile) }
 }
 
@@ -408,6 +409,37 @@ test "a call's mark on the route is lit with it, and can be seen with any colors
   support = each(colors.ColorSupport.ansi16, :ansi256)
   expect invisible_marks(support, (edit frame) => draw_chase(edit frame, chase, none, trip))
     == Set()
+}
+
+test "without colors, the plan's mark shows on the lit route, and the lane still runs north and south" {
+  chase = Chase.new(Setting.new(12))
+  var plan = Plan.new(chase)
+  plan.move_choice(1)
+  var lit = Map<Tile, Text>()
+  for y, row in as_shown(:no_color, (edit frame) => draw_plan(edit frame, chase, plan)) {
+    var column = 0
+    for run in row {
+      for mark in run.text.chars {
+        tile = Tile { x: column / tile_width, y }
+        if run.style.reverse { lit.get_or_insert(tile, "").push_char(mark) }
+        column += 1
+      }
+    }
+  }
+
+  trip = plan.trip() else panic("she has a forecast")
+  expect lit.get(Tile { x: 23, y: 15 }) == "┃↑" and Set.of(lit.keys()) == Set.of(trip.tiles[1..])
+}
+
+test "the plan marks a call that has no forecast" {
+  var setting = sketches.along_one_lane(20)
+  setting.weather = Weather { spells: [[Wind { east: 0, south: 100 }; 4]] }
+  chase = Chase.new(setting)
+  var plan = Plan.new(chase)
+  plan.move_choice(1)
+  picture = Picture.of((edit frame) => draw_plan(edit frame, chase, plan))
+  expect plan.outcome(:climb) is :no_forecast
+  expect picture.tiles_with("↑") == Set.of([Tile { x: 0, y: 3 }])
 }
 
 test "with 16 colors, a hedge doesn't look like clear grass" {

@@ -20,6 +20,11 @@ pub table Choice | title: Str | request: Request? {
   descend        | "Descend"  | :descend
 }
 
+// The chase as it would be after this choice.
+pub fn Choice.made_in(self, chase: Chase) -> Chase {
+  if @request is some(request) { chase.after_call(request) } else { chase }
+}
+
 // A field that she may land in, with the van's trip to its gate and her earliest touchdown there.
 pub data Row { field: Size, percent: Int, trip: Trip, touchdown: Ticks }
 

@@ -3,6 +3,7 @@ import ./balloon { Balloon, fuel_time }
 import ./chase { Chase }
 import ./crew
 import ./grid { Tile }
+import ./radio { Request }
 import ./score
 import ./setting { Setting }
 import ./weather { launch_level }
@@ -760,16 +761,21 @@ test "the panel gives no time while the van is at the kept gate, and the van doe
   game.expect_shown(["Van there by"])
 }
 
-// Each arrow on the map, with its tile.
-fn Game.marks(edit self) -> List<Text> {
-  var marks = List<Text>()
+// Each of these characters that's on the map, with its column and its row.
+fn Game.places_of(edit self, wanted: Str) -> List<(Char, Int, Int)> {
+  var places = List<(Char, Int, Int)>()
   for y, line in @screen().lines()[1..=grid.rows] {
     for column, mark in line.char_list().first_items(map_view.width) {
-      if mark is '↑' | '↓' { marks.push("{mark} {column / map_view.tile_width}, {y}") }
+      if wanted.contains("{mark}") { places.push((mark, column, y)) }
     }
   }
 
-  marks
+  places
+}
+
+// Each arrow on the map, with its tile.
+fn Game.marks(edit self) -> List<Text> {
+  @places_of("↑↓").map(((mark, column, y)) => "{mark} {column / map_view.tile_width}, {y}")
 }
 
 test "a call is marked on the map until it takes effect" {
@@ -843,4 +849,43 @@ test "a call's mark doesn't give away a change of wind that's still to come" (ma
   }
 
   expect picture_of(real.after_call(:climb)) == picture_of(other.after_call(:climb))
+}
+
+test "the plan marks the selected call, and only Enter keeps its mark" {
+  var game = Game.new(4)
+  before = game.runs()
+  game.press("v")
+  expect game.marks() == []
+  game.press(down)
+  expect game.marks() == ["↑ 25, 6"]
+  game.press(down)
+  expect game.marks() == ["↓ 25, 6"]
+  game.escape()
+  expect game.marks() == [] and game.runs() == before
+  game.press("v" + down + down + "\r")
+  expect game.marks() == ["↓ 25, 6"] and game.panel().has("↓ To 300 m in 2:00")
+}
+
+test "the plan's mark is the one that follows Enter, and there's never a second" (
+  map_number: u32,
+  earlier: [(u8, Request); 2],
+  now: u8,
+  steps_down: u8,
+) {
+  var game = Game.new(map_number)
+  for time in 0..now {
+    for call in earlier.filter(each => each.0 == time) { game.app.call(call.1) }
+    if not game.app.chase.has_met() { game.app.tick() }
+  }
+
+  if game.app.chase.has_met() { return }
+  game.press("v" + down.repeat(steps_down % 3))
+  planned = game.marks()
+  letters = game.places_of("ABCDEF").map(((_, column, y)) => (column, y))
+  game.press("\r")
+  expect game.marks().size <= if game.app.chase.balloon.stage is :drifting { 1 } else { 0 }
+
+  // A field's letter may cover it in the plan.
+  is_covered = game.places_of("↑↓").any(((_, column, y)) => letters.has((column, y)))
+  expect planned == if is_covered { [] } else { game.marks() }
 }
