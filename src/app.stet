@@ -117,6 +117,10 @@ pub fn App.select(edit self, direction: Direction) {
 pub fn App.follow_plan(edit self) {
   // The forecast that follows is the one that the plan showed.
   claim old @plan is some(shown) and @plan is none and @forecast == shown.forecast()
+
+  // So is the mark.
+  claim old @plan is some(shown)
+    and @chase.call_mark() == shown.choice.made_in(old @chase).call_mark()
   claim if old @plan?.choice.request is some(request) {
     @chase == (old @chase).after_call(request) and @mode is :running
   } else {

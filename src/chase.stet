@@ -363,6 +363,13 @@ pub fn Chase.forecast(self) -> Forecast? {
 
 // Where the call that's still to take effect will do so, as far as the crew can tell.
 pub fn Chase.call_mark(self) -> CallMark? {
+  claim (result is not none)
+    == (@balloon.stage is :drifting
+      and any call in @radio.calls { not radio.has_two_minutes_passed(call.made_at, @now) })
+  claim if result is some(mark) {
+    0 <= mark.tile.x < grid.columns and 0 <= mark.tile.y < grid.rows
+  }
+
   if @balloon.stage is :drifting { forecast.call_mark(@knowledge()) } else { none }
 }
 
@@ -370,11 +377,41 @@ fn Chase.knowledge(self) -> Knowledge {
   Knowledge { now: @now, position: @balloon.at, radio: @radio, reports: @reports }
 }
 
-// Whatever the real winds are, or are going to be, the same reports give the same forecast.
+// Whatever the real winds are, or are going to be, the same reports give the same forecast and
+// mark.
 pub proof fn forecast_uses_only_reports(a: Chase, b: Chase) {
   require a.reports == b.reports and a.radio == b.radio and a.now == b.now
   require a.country == b.country and a.balloon.at == b.balloon.at
   require a.balloon.stage == b.balloon.stage
 
   claim a.forecast() == b.forecast()
+  claim a.call_mark() == b.call_mark()
+}
+
+// A call that she agrees to is marked at once, with its own arrow, and any other changes no mark.
+pub proof fn only_an_agreed_call_is_marked(chase: Chase, request: Request) {
+  claim if chase.balloon.stage is :drifting and chase.radio.allows(request, chase.now, fuel_time) {
+    chase.after_call(request).call_mark()?.request == some(request)
+  } else {
+    chase.after_call(request).call_mark() == chase.call_mark()
+  }
+}
+
+// While she drifts in the wind that was reported, the mark stays on its tile until the call takes
+// effect, and then that's where she is.
+pub fn mark_is_right_while_the_report_holds(before: Chase) -> Bool {
+  claim result
+
+  var after = copy before
+  after.tick()
+  mark = before.call_mark() else return true
+  call = before.radio.pending(before.now) else return false
+  level = before.radio.level_at(before.now)
+  wind = before.weather.wind_at(level, before.now)
+  if after.balloon.stage is not :drifting or before.reports.latest[level].wind != wind {
+    return true
+  }
+
+  if after.now == call.made_at + radio.delay { return after.balloon.at.tile() == mark.tile }
+  after.reports.latest[after.radio.level_at(after.now)].wind != wind or after.call_mark() == mark
 }

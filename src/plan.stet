@@ -90,6 +90,8 @@ pub proof fn plan_uses_only_what_the_crew_knows(a: Chase, b: Chase, choice: Choi
   claim if outcome_of(a, choice) returns first {
     if outcome_of(b, choice) returns second { first == second }
   }
+
+  claim choice.made_in(a).call_mark() == choice.made_in(b).call_mark()
 }
 
 pub fn Plan.outcome(self, choice: Choice) -> Outcome { @outcomes[Int(choice)] }
