@@ -1,0 +1,18 @@
+# Reviews
+
+## 2027-01-07, at 9abcd7d
+I found no bug.
+
+### What I tried
+- 1,200 whole chases through the screen, with random keys, calls and help, and about 16,000 plans. There was no panic or second mark. Closing the plan always put the screen back, Enter always brought the plan's mark and time, and a route's time held as it was followed.
+- A climb every 25 seconds on 1,000 maps, comparing each mark with where the call took effect. On 3,000 maps, every climb whose reported wind would take her off the map.
+- 4,000 maps played with known winds. Each gave full marks, and none had a ford drawn the wrong way or a river or lane across a field with a gate.
+- On a real terminal: several keys at once, a held key, Enter on the help over the plan, keys in a window that's too small, Ctrl-Z and back, no colors, map 4294967295, and a pipe in place of the terminal.
+
+### For the owner to decide
+The ticket or NOTES.md allows each of these, but they could mislead a player. The van stays parked in the examples.
+
+1. **Should a call's mark show beside whatever covers it?** At 0:00 it's hidden on a quarter of maps (991 of 4,000): 662 by the parked van, and 329 by a gate. On map 0, press `c`, or select Climb in the plan. The panel says "↑ To 900 m in 2:00" once the call is made, but the map has no ↑. Over the whole flight, 4% of climbs (1,661 of 38,845) had no mark to see at any time in their two minutes.
+2. **Is a mark that goes by the reported wind close enough?** This is the open question in NOTES.md. The first mark was on the wrong tile for 24% of climbs. On map 0, `c` at 3:20 marks (7, 5), and the call takes effect on (6, 4). For 2%, one of the two tiles was on the river and the other on a bank, but they were never on opposite banks.
+3. **Should the mark warn that its call is likely to be given back?** If the reported wind would take her off the map first, there's an ordinary mark at the edge. Of 707 such climbs, 639 were given back. On map 1191, `c` at 10:25 marks (17, 0), and never takes effect.
+4. **Should the forecast allow for a sudden change of wind?** On 4 of 1,000 maps with no calls, the field that she picked wasn't shaded five seconds before. Map 499 (she picks at 15:05) shaded only other fields, and map 306 (12:05) had no forecast.
