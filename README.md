@@ -20,7 +20,7 @@ It needs a UTF-8 terminal of at least 80 by 24. A chase takes up to about a minu
 
 Shaded fields are where she may land, and white dots are her course if the reported winds hold. They won't. When the reported winds lead to no field, the dots follow a nearby guess that does. If the forecast is somewhere that you can't reach in time, use the radio. Every map can be played for full marks, though it may take a retry to learn its winds.
 
-While a call is still to take effect, ↑ for a climb or ↓ for a descent marks where she'll be when it does. Like the dots, it goes by the reported wind, so it can move if that has changed.
+While a call is still to take effect, ↑ for a climb or ↓ for a descent marks where she'll be when it does. Like the dots, it goes by the reported wind, so it can move if that has changed. A gate, a field's chance or letter, the balloon or the van can hide it.
 
 ## The plan
 Up and down select No call, Climb or Descend, and the map shows the forecast and the call's mark that you'd get. Each choice has a rating, which is your mean score over the flights that the forecast tries, assuming that you head for the right gate. Below are its likeliest fields, lettered on the map, each with its chance, the earliest that the van can be at its gate, and her earliest touchdown there. Left and right select a field, and light a quickest route to its gate.
@@ -28,18 +28,21 @@ Up and down select No call, Climb or Descend, and the map shows the forecast and
 Escape or `v` closes the plan and changes nothing. Enter makes the call, if any, and keeps the route lit as you drive, with the time that you'd be there. You still steer. Once she picks her field, the route leads to her gate instead. On the result, ↑ and ↓ mark where your calls took effect.
 
 ## What's proved
+Times are on the game's clock, which moves five seconds at a tick.
+
 - **Her field.** She only lands in the middle of a clear field that has a gate, and no such field was nearer and downwind when she picked it. A tie goes to the one that's listed first. Downwind is by the wind that last carried her, and she never changes her mind.
 - **Her gate.** On every map, each gate is within its field and beside a lane, and roads lead to that lane from wherever the van has got to.
 - **Her drift.** She goes with the real wind at her height until 18:00. She stops sooner only if going on would take her off the map, or leave no suitable field downwind.
-- **Her landing.** Each tick then takes her under 23 m, and about 22 m nearer to her field, until she's within a step of it and touches down. So she always gets down.
-- **The countdown.** From the moment that she picks, it always points to the same time, and she touches down exactly then. It's never less than 0:05.
+- **Her landing.** Once she has picked a field, she flies straight to it at about 22 m a tick, and always gets down.
+- **The countdown.** From the moment that she picks, it gives the exact time left until she touches down. It's never less than 0:05.
 - **The reports.** Each is a wind that has really blown at that height. While she drifts, they arrive for her level every two minutes and when she reaches it, and for all levels every eight minutes. None arrives at any other time.
-- **The forecast.** It depends on the reports, the calls, the map, the time and her position, and never on the real weather. It only names clear fields that have gates, and the one that the game keeps for the screen is never out of date.
-- **The radio.** She stays at 600 m until she's called, and there are at most three calls. Each moves her one level from exactly two minutes later, unless she has picked a field by then. Those calls, and no others, are given back as she picks it. She takes no call after that, so one that's given back never buys a fourth. Nor does it change where or when she lands. A call that the rules allow is never refused, and one that's refused costs nothing.
-- **A call's mark.** There's one just while she's drifting and a call is still to take effect. It's always on the map, and never depends on the real weather. A call that she agrees to is marked at once, as a climb or a descent, and one that she refuses changes no mark. While she drifts in the wind that was last reported, and no new report changes that, the mark stays on its tile, and she's on that tile when the call takes effect.
+- **The forecast.** It depends on the reports, the calls, the map, the time and her position, and never on the real weather. It only names clear fields that have gates, and it's kept up to date.
+- **The radio.** She stays at 600 m until she's called, and there are at most three calls. Each moves her one level exactly two minutes later, unless she has picked a field by then. In that case, and no other, the call is given back. That doesn't change where or when she lands, and the call can't be used again.
+- **A refused call.** It costs nothing. She only refuses if you have no calls left, another is still to take effect, there's no level that way, it's 16:00 or later, or she has picked a field.
+- **A call's mark.** A call has a tile to mark from when she agrees to it until it takes effect or is given back, and at no other time. That tile is on the map, and goes by her position and the reports, never by the real weather. A refused call doesn't change it. As long as the report of her wind stays right and she keeps drifting, the tile stays the same, and she's on it when the call takes effect. Drawing the mark is only tested.
 - **The van.** It moves a tile at a time, only onto a lane or a ford, and stays at least 30 seconds on a lane that it drives onto, or two minutes on a ford. If it's steered toward a road beside it, it goes there as soon as that time is up, unless it's stopped or steered toward another road beside it first. It stays where it's parked, and can't leave her gate once she has picked the field.
-- **The plan.** Opening it, selecting in it and closing it change nothing else, and the clock doesn't run while it's open. It never depends on the real weather, or on the field that she has in view before she picks. It has just the forecast that each call would bring, and Enter makes that call and brings that forecast, with the mark that the plan worked out for it. It refuses just the calls that she would, and never selects one of those.
-- **The route.** The route for each field in the plan, and the kept one, lead by road from the van to their gate. A kept one leads to her gate once she has picked a field. A van that follows a route without delay is there at exactly the route's time, and no drive gets it there sooner.
+- **The plan.** Opening it, selecting in it and closing it change nothing else, and the clock doesn't run while it's open. Like the forecast, it knows nothing of the real weather, or of which field she's about to pick. Its forecast for each call is exactly the one that you get by making that call, whether from the plan or not. It rules out just the calls that she'd refuse, and you can't select those. That it shows the same mark as you'd get is only tested.
+- **The route.** Every route, in the plan or kept, leads by road from the van to its gate. A kept one leads to her gate once she has picked a field. If you steer along a route without delay, the van is there at exactly the route's time, and no drive gets it there sooner.
 - **The tracks.** Hers has her position at each tick up to her touchdown, and the van's has each tile that it moved to.
 - **The score.** The clock runs until she's down and the van is at her gate. Her wait is the time from her touchdown until the van arrived, or nothing if it was early. That costs 8 points a minute, rounded against you and stopping at 0. Only no wait at all scores 100, and a longer wait never scores more.
 
@@ -48,7 +51,7 @@ Escape or `v` closes the plan and changes nothing. Enter makes the call, if any,
 - They don't say that the forecast is any good, or that there is one.
 - They go by the map's list of fields. That a clear field's tiles are all grass, with no river or lane across them, is only tested.
 - They don't rule out a panic, or show that the search for a map or a route ends.
-- They share a few small functions with the code, which are only tested: a field's middle, how a wind carries her, the height of each level, which way is north, what's on a tile, and which wind blows when.
+- They share a few small functions with the code, which are only tested: a field's middle, which tile she's over, how a wind carries her, the height of each level, which way is north, what's on a tile, and which wind blows when.
 
 ## What's only tested
 - On generated maps: that all the roads join up, that there are fords and dead ends, that she's down within the hour, and that full marks are possible. The last is also checked as each map is made.
@@ -56,7 +59,7 @@ Escape or `v` closes the plan and changes nothing. Enter makes the call, if any,
 - The forecast's chances: that they spread wider as a report ages, and that she flies the forecast course if the winds hold.
 - Where a call's mark is when the report of her wind is out of date, or would take her off the map. That just one is drawn, in the chase or the plan, what may cover it, and that it leaves roads and the route plain.
 - The plan's ratings and touchdown times, which fields it lists and in what order, and how the selections move. That Enter keeps the selected route, that it stays kept, and that it doesn't switch to an equally quick one as it's followed.
-- The keys, what she says, and what the screen shows: roads, gates, shading, winds, fuel, the calls, the countdown, the range of landing times, the plan, the route, both tracks, the marks for calls and the result. That includes that it doesn't give away an unreported wind, or the field that she has in view. Of its colors, the tests only check that no mark on the map is the color of its background, with 16 or 256 of them, and that the route and the lane outside her gate stand out with none.
+- The keys, what she says, and what the screen shows: roads, gates, shading, winds, fuel, the calls, the countdown, the range of landing times, the plan, the route, both tracks, the marks for calls and the result. That includes that it doesn't give away an unreported wind, or which field she's about to pick. Of its colors, the tests only check that no mark on the map is the color of its background, with 16 or 256 of them, and that the route and the lane outside her gate stand out with none.
 - That the help fits, with nothing of the map or the panel beside it.
 
 ## The code
