@@ -2,7 +2,7 @@
 import ./balloon { Balloon, fuel_time }
 import ./chase { Chase }
 import ./crew
-import ./grid { Tile }
+import ./grid { Area, Tile }
 import ./radio { Request }
 import ./score
 import ./setting { Setting }
@@ -888,4 +888,37 @@ test "the plan's mark is the one that follows Enter, and there's never a second"
   // A field's letter may cover it in the plan.
   is_covered = game.places_of("↑↓").any(((_, column, y)) => letters.has((column, y)))
   expect planned == if is_covered { [] } else { game.marks() }
+}
+
+// What the map shows in this area, with its rows run together.
+fn Game.over(edit self, area: Area) -> Text {
+  var text = ""
+  for line in @screen().lines()[1 + area.top..1 + area.top + area.height] {
+    for mark in line.char_list()[2 * area.left..2 * (area.left + area.width)] {
+      text.push_char(mark)
+    }
+  }
+
+  text
+}
+
+// What the map shows in the field that has this tile.
+fn Game.field_at(edit self, x: Int, y: Int) -> Text {
+  :field(index) = @app.chase.country.ground(Tile { x, y }) else panic("it's not a field")
+  @over(@app.chase.country.fields[index].area)
+}
+
+test "the forecast's only field reads 95%, and the plan says 100% once she has picked another" {
+  var game = Game.new(76)
+  game.wait_until("10:00")
+  expect game.field_at(21, 16).contains("95%")
+  game.press("v")
+  expect game.field_at(21, 16).contains("95%")
+  expect game.panel()[1..=3] == ["►No call 47", "Climb 79", "Descend 45"]
+  expect game.panel()[6..=7] == ["►A 95% 29:35 21:55", ""]
+  game.escape()
+  game.wait_until("12:25")
+  game.press("v")
+  panel = game.panel()
+  expect panel[6].starts_with("►A 100% ") and panel[6].ends_with(" 13:00") and panel[7] == ""
 }
