@@ -357,6 +357,11 @@ pub fn Chase.forecast(self) -> Forecast? {
     every chance in made.chances { forecast.is_fit_to_land_in(@country.fields, chance.field) }
   }
 
+  // A guess never passes for a fact.
+  claim if result is some(made) {
+    every chance in made.chances { chance.percent <= 95 }
+  }
+
   if @balloon.stage is not :drifting { return none }
   forecast.make(@country.fields, @knowledge())
 }

@@ -38,6 +38,25 @@ test "each chance is that field's share of the landings" {
   }
 }
 
+test "all through a flight, a chance above 95% reads 95%, and any other is its share" (
+  map_number: u32,
+  call_at: u8,
+  request: Request,
+) {
+  var chase = Chase.new(Setting.new(map_number))
+  while chase.balloon.stage is :drifting {
+    if chase.now == call_at { chase.call(request) }
+    if chase.now % 12 == 11 and chase.forecast() is some(made) {
+      for Chance { field, percent } in made.chances {
+        share = 100 * made.landings.count(each => each.field == field) / made.landings.size
+        expect percent == if share > 95 { 95 } else { share }
+      }
+    }
+
+    chase.tick()
+  }
+}
+
 test "it allows for a call that hasn't taken effect yet" {
   var known = knowledge_at(0, 2)
   before = forecast_from(known).track

@@ -59,6 +59,19 @@ pub fn Plan.new(chase: Chase) -> Plan {
     }
   }
 
+  // A row says 100% just when she has picked that field, and no guess comes close to it.
+  claim every outcome in result.outcomes {
+    if outcome is :rated(prospect) {
+      every row in prospect.rows {
+        if chase.balloon.stage is :drifting {
+          row.percent <= 95
+        } else {
+          row.percent == 100 and row.field == chase.balloon.choice.field
+        }
+      }
+    }
+  }
+
   Plan {
     outcomes: [outcome_of(chase, :no_call), outcome_of(chase, :climb), outcome_of(chase, :descend)],
   }
