@@ -18,7 +18,7 @@ It needs a UTF-8 terminal of at least 80 by 24. A chase takes up to about a minu
 | `n`, `r` | New map, or retry this one, whenever the clock is stopped |
 | `?`, `q` | Help, quit |
 
-Shaded fields are where she may land, and white dots are her course if the reported winds hold. They won't. When the reported winds lead to no field, the dots follow a nearby guess that does. If the forecast is somewhere that you can't reach in time, use the radio. Every map can be played for full marks, though it may take a retry to learn its winds.
+Shaded fields are where she may land, and white dots are her course if the reported winds hold. They won't. So no chance reads more than 95% until she has picked a field. When the reported winds lead to no field, the dots follow a nearby guess that does. If the forecast is somewhere that you can't reach in time, use the radio. Every map can be played for full marks, though it may take a retry to learn its winds.
 
 While a call is still to take effect, ↑ for a climb or ↓ for a descent marks where she'll be when it does. Like the dots, it goes by the reported wind, so it can move if that has changed. A gate, a field's chance or letter, the balloon or the van can hide it.
 

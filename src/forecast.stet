@@ -36,6 +36,9 @@ const turns: List<F64> = [0.0, -0.28, 0.28, -0.59, 0.59, -0.97, 0.97, -1.59, 1.5
 const paces: List<F64> = [1.0, 0.92, 1.08]
 const guesses = turns.flat_map(turn => paces.map(pace => Guess { turn, pace }))
 
+// Even if every trial agrees, the wind may change, so 100% is kept for a field that she has picked.
+const highest_percent = 95
+
 data Trial { field: Size, track: List<Point> }
 
 // Returns none if no guess leaves her a field to land in.
@@ -43,6 +46,10 @@ pub fn make(fields: [Field], known: Knowledge) -> Forecast? {
   // It never sends the crew to a field that she couldn't land in.
   claim if result is some(made) {
     every chance in made.chances { is_fit_to_land_in(fields, chance.field) }
+  }
+
+  claim if result is some(made) {
+    every chance in made.chances { chance.percent <= highest_percent }
   }
 
   trials = guesses.filter_map(guess => fly_trial(fields, known, guess))
@@ -54,7 +61,11 @@ pub fn make(fields: [Field], known: Knowledge) -> Forecast? {
     counts.increment(trial.field)
   }
 
-  var chances = counts.map((field, count) => Chance { field, percent: 100 * count / trials.size })
+  var chances = counts.map((field, count) => Chance {
+    field,
+    percent: min(100 * count / trials.size, highest_percent),
+  })
+
   prove every chance in chances { is_fit_to_land_in(fields, chance.field) }
   chances.sort_by(chance => -chance.percent)
   landings =

@@ -22,19 +22,21 @@ test "it's centered downwind, and narrows as the landing gets closer" {
   early = forecast_from(knowledge_at(0, 2))
   late = forecast_from(knowledge_at(fuel_time - 6, 22))
   expect early.chances.size >= 5 and early.track.last() == Tile { x: 25, y: 10 }.middle()
-  expect late.chances == [Chance { field: 10, percent: 100 }]
+  expect late.chances == [Chance { field: 10, percent: 95 }]
 }
 
-test "the chances add up to a hundred, but for rounding down" {
-  chances = forecast_from(knowledge_at(each(0, 100, 200), 8)).chances
-  expect 100 - chances.size < chances.sum(chance => chance.percent) <= 100
+test "the chances add up to a hundred but for rounding down, or to 95 if there's only one" {
+  (now, total) = each((0, 100), (100, 100), (200, 95))
+  chances = forecast_from(knowledge_at(now, 8)).chances
+  expect total - chances.size < chances.sum(chance => chance.percent) <= total
 }
 
-test "each chance is that field's share of the landings" {
+test "each chance is that field's share of the landings, up to 95%" {
   made = forecast_from(knowledge_at(each(0, 100, 200), 8))
   expect made.landings.size == 27
   for chance in made.chances {
-    expect chance.percent == 100 * made.landings.count(each => each.field == chance.field) / 27
+    share = 100 * made.landings.count(each => each.field == chance.field) / 27
+    expect chance.percent == min(share, 95)
   }
 }
 
@@ -130,7 +132,7 @@ test "it still names her field as she reaches a wind that leads to none" {
   var chase = Chase.new(Setting { ..sketches.along_one_lane(20), weather })
   chase.call(:climb)
   for _ in 0..24 { chase.tick() }
-  expect chase.forecast()?.chances == some([Chance { field: 0, percent: 100 }])
+  expect chase.forecast()?.chances == some([Chance { field: 0, percent: 95 }])
 }
 
 // In steps of 15 degrees, all the way round.

@@ -13,7 +13,7 @@ fn panel(chase: Chase) -> Text {
 
 test "it says when the van is at a gate already" {
   setting = Setting { ..sketches.along_one_lane(8), van_start: Tile { x: 8, y: 0 } }
-  expect panel(Chase.new(setting)).lines()[6].starts_with("►A 100%    here ")
+  expect panel(Chase.new(setting)).lines()[6].starts_with("►A  95%    here ")
 }
 
 test "a choice with no forecast says so, and has no rating or fields" {
