@@ -922,3 +922,27 @@ test "the forecast's only field reads 95%, and the plan says 100% once she has p
   panel = game.panel()
   expect panel[6].starts_with("►A 100% ") and panel[6].ends_with(" 13:00") and panel[7] == ""
 }
+
+test "a chance is left out of the chase and the plan while the balloon would hide part of it" {
+  var game = Game.new(23)
+  game.wait_until("16:40")
+  expect game.over(Area { left: 16, top: 1, width: 4, height: 1 }) == "()70%▓▓▓"
+  expect game.field_at(21, 0).contains("29%")
+  game.wait_until("16:45")
+  expect game.field_at(17, 0) == "▓▓▓▓#▸" + ")▓▓▓▓▓" + "▓▓▓▓▓▓"
+  expect game.field_at(21, 0).contains("29%")
+  game.press("v")
+  expect game.panel()[6].starts_with("►A 70% ")
+  expect game.field_at(17, 0) == "A▓▓▓#▸" + ")▓▓▓▓▓" + "▓▓▓▓▓▓"
+}
+
+test "a chance of 96% reads 95%, until the balloon would hide part of it" {
+  var game = Game.new(35)
+  game.wait_until("17:20")
+  expect game.over(Area { left: 16, top: 14, width: 3, height: 1 }) == "()95%▓"
+  game.press("v")
+  expect game.panel()[6].starts_with("►A 95% ") and game.panel()[7].starts_with("B 3% ")
+  game.escape()
+  game.wait_until("17:25")
+  expect game.field_at(17, 13) == "▓▓#▸" + ")▓▓▓"
+}
