@@ -120,6 +120,66 @@ test "just the forecast's fields are shaded, each with its own chance" (map_numb
   expect dotted.size > 0 and course.has_all(dotted)
 }
 
+// The setting with the balloon moved. She needs some wind that leaves her a field.
+fn with_balloon_at(setting: Setting, at: Point) -> Setting {
+  balloons = Direction.all.filter_map(way => {
+    Balloon.aloft(setting.country.fields, at, Wind { east: way.dx, south: way.dy })
+  })
+
+  Setting { ..setting, balloon: balloons[0] }
+}
+
+const chance_marks = "0123456789%"
+
+// `text` with the balloon on it wherever `seen` has her. If she's on its chance, that's all shaded.
+fn with_balloon_over(text: Str, seen: Str, shading: Char) -> List<Char> {
+  var marks = text.char_list(), is_on_chance = false
+  for at, mark in seen.char_list() {
+    if mark is '(' | ')' {
+      is_on_chance = is_on_chance or chance_marks.contains("{marks[at]}")
+      marks[at] = mark
+    }
+  }
+
+  marks.map(mark => if is_on_chance and chance_marks.contains("{mark}") { shading } else { mark })
+}
+
+test "wherever the balloon is, a chance is whole, or she's on it and just its shading shows" (
+  map_number: u32,
+  is_planning: Bool,
+) {
+  setting = Setting.new(map_number)
+  plan = Plan.new(Chase.new(setting))
+  row = plan.rows()[0]
+  area = setting.country.fields[row.field].area
+  var seen = List<Text>()
+
+  // She starts at the launch, and then goes over each character of the field and beside it.
+  var places: List<Point> = [setting.balloon.at]
+  for y in area.top..area.top + area.height {
+    for column in max(2 * area.left - 1, 0)..min(2 * (area.left + area.width) + 2, width) {
+      places.push(Point { x: 500 * column, y: 1000 * y })
+    }
+  }
+
+  for place in places {
+    chase = Chase.new(with_balloon_at(setting, place))
+    picture = Picture.of((edit frame) => if is_planning {
+      draw_plan(edit frame, chase, plan)
+    } else {
+      draw_chase(edit frame, chase, plan.forecast())
+    })
+
+    seen.push(picture.over(area))
+  }
+
+  expect seen[0].contains("{row.percent}%") == (row.percent >= 15)
+  shading = if row.percent >= 40 { '▓' } else { '▒' }
+  for text in seen {
+    expect text.char_list() == with_balloon_over(seen[0], text, shading)
+  }
+}
+
 test "the plan letters each listed field, and hides no gate or chance" (
   map_number: u32,
   now: u8,
