@@ -19,7 +19,7 @@
 13. A call's mark changes nothing else: not her flight, the forecast, the ratings or the score.
 14. The mark that the plan shows for a call is the one that I get by making that call then.
 15. There's never more than one such mark on the map, and there's none from the moment that she picks her field until the result.
-16. I never see 100% before she has picked a field.
+16. I never see 100% before she has picked a field, and I never see part of a chance.
 
 ## Other rules
 - A field is downwind if its middle is within 45° of the wind, and "nearest" is measured to that middle. Of two fields that are equally near, she takes the one that the map lists first.
@@ -34,6 +34,7 @@
 - If she picks her field before a call is due, or just as it's due, the call is given back then, and the result doesn't count it. She says so, unless the van is at her gate. A call that was due earlier stays spent, even if its new wind is what stopped her.
 - The forecast allows for a call as soon as it's made. It trusts a report less as it ages, and so tries winds a little to either side of it. If the reported winds lead to no field, the white dots follow a nearby guess that does. If none does, the panel says that there's no forecast.
 - A field's chance is its share of the tried flights that reach a field, rounded down. Any above 95% reads 95%, on the map and in the plan, so the chances needn't add up to 100%.
+- The map gives a field's chance if it's 15% or more. While the balloon would hide any of it, it's left out, and what's under it shows. The plan's list still has it.
 - While she drifts, the panel says "Lands in 18-23 min": from the earliest touchdown that the forecast tries, rounded down, to the latest, rounded up. It gives one number if they're equal.
 - The plan opens at any time before the result, on No call. A call that she'd refuse says "Can't call", and is skipped. A choice with no forecast says so, and has no rating, fields or route, but can still be made.
 - The plan lists a choice's six likeliest fields. Equal chances go by the van's earlier time, and then by the map's order. Once she has picked a field, that's the only row, at 100%, with her exact touchdown.

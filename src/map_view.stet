@@ -104,8 +104,12 @@ fn draw_van(edit frame: Frame, van: Van) {
 const balloon_look = look("()", palette.white, palette.balloon)
 
 // The balloon is placed to the nearest character, which is finer than a tile.
+fn balloon_column(at: Point) -> Int {
+  (at.x * tile_width / grid.units_per_tile - 1).clamp(0, width - tile_width)
+}
+
 fn draw_balloon(edit frame: Frame, at: Point, route: Trip? = none) {
-  column = (at.x * tile_width / grid.units_per_tile - 1).clamp(0, width - 2)
+  column = balloon_column(at)
 
   // Where it hides a whole tile of the route it's lit too, or there'd be a gap without colors.
   hides_route = column % tile_width == 0 and route is some(trip) and trip.tiles.has(at.tile())
@@ -157,13 +161,17 @@ fn draw_shading(edit frame: Frame, field: Field, percent: Int) {
   }
 }
 
-fn draw_chance(edit frame: Frame, field: Field, percent: Int) {
+// It's left out if the balloon would hide any of it, since the rest would read as another number.
+fn draw_chance(edit frame: Frame, field: Field, percent: Int, balloon: Point) {
   area = field.area
   gate = field.gate else panic("she only lands where there's a gate")
-  if percent >= 15 {
-    row = if gate.inside.y == area.top { area.top + 1 } else { area.top }
+  (text, column) = ("{percent}%", area.left * tile_width)
+  row = if gate.inside.y == area.top { area.top + 1 } else { area.top }
+  is_under_balloon =
+    balloon.tile().y == row and -tile_width < balloon_column(balloon) - column < text.size
+  if percent >= 15 and not is_under_balloon {
     style = Style { color: palette.white, background: palette.forecast, bold: true }
-    frame.put(area.left * tile_width, row, "{percent}%", style)
+    frame.put(column, row, text, style)
   }
 }
 
@@ -205,7 +213,7 @@ pub fn draw_chase(edit frame: Frame, chase: Chase, forecast: Forecast?, route: T
   if chase.call_mark() is some(mark) { draw_call_mark(edit frame, chase.country, mark, route) }
   if forecast is some(expected) {
     for chance in expected.chances {
-      draw_chance(edit frame, chase.country.fields[chance.field], chance.percent)
+      draw_chance(edit frame, chase.country.fields[chance.field], chance.percent, chase.balloon.at)
     }
   }
 

@@ -97,7 +97,7 @@ test "a likelier field is shaded darker, and shows its chance without hiding its
   picture = Picture.of((edit frame) => {
     draw_country(edit frame, country)
     draw_shading(edit frame, field, percent)
-    draw_chance(edit frame, field, percent)
+    draw_chance(edit frame, field, percent, balloon: Point { x: 0, y: 0 })
   })
 
   expect picture.over(field.area) == text
@@ -243,6 +243,21 @@ test "on any tile, a call's mark shows unless it's covered, and changes no other
     if not "#▸%0123456789()[]".contains("{place}") { place = '↑' }
     expect Picture.of((edit frame) => draw_chase(edit frame, chase, expected, route)) == marked
   }
+}
+
+test "a call's mark shows from under a chance that's left out" {
+  setting = Setting.new(12)
+  expected = Chase.new(setting).forecast() else panic("the reports at launch are right")
+  area = setting.country.fields[expected.chances[0].field].area
+  marked = with_mark_on(setting, Tile { x: area.left, y: area.top })
+  picture = Picture.of((edit frame) => draw_chase(edit frame, marked, expected))
+  expect picture.over(area).starts_with("37%▒")
+  beside = with_balloon_at(setting, Tile { x: area.left + 1, y: area.top }.middle())
+  near = with_mark_on(beside, Tile { x: area.left, y: area.top })
+  expect Picture
+    .of((edit frame) => draw_chase(edit frame, near, expected))
+    .over(area)
+    .starts_with("▒↑()")
 }
 
 test "the van points the way that it will go" {
