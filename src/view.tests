@@ -946,3 +946,32 @@ test "a chance of 96% reads 95%, until the balloon would hide part of it" {
   game.wait_until("17:25")
   expect game.field_at(17, 13) == "▓▓#▸" + ")▓▓▓"
 }
+
+fn Game.tile(edit self, x: Int, y: Int) -> Text {
+  @over(Area { left: x, top: y, width: 1, height: 1 })
+}
+
+test "a call's mark shares the van's tile, whether it's parked or moving" {
+  var game = Game.new(0)
+  game.press("c")
+  expect game.tile(3, 5) == "[↑" and game.panel().has("↑ To 900 m in 2:00")
+  game.press(down)
+  game.wait(2)
+  game.press(up)
+  game.wait(5)
+  expect game.clock() == "0:35" and game.tile(3, 5) == "▲↑"
+}
+
+test "in the plan, a call's mark shares a gate's tile with its pointer" {
+  var game = Game.new(15)
+  for (key, text) in [("v", "#▸"), (down, "▸↑"), (down, "▸↓")] {
+    game.press(key)
+    expect game.tile(3, 10) == text
+  }
+
+  game.escape()
+  expect game.tile(3, 10) == "#▸"
+  game = Game.new(7)
+  game.press("v" + down)
+  expect game.tile(2, 2) == "▾↑"
+}
