@@ -230,7 +230,7 @@ fn with_mark_on(setting: Setting, tile: Tile) -> Chase {
   chase
 }
 
-test "on any tile, a call's mark shows unless it's covered, and changes no other character" {
+test "on any tile, a call's mark shows unless a chance or the balloon covers it, and keeps a gate's pointer" {
   setting = Setting.new(each(4, 12))
   uncalled = Chase.new(setting)
   plan = Plan.new(uncalled)
@@ -239,8 +239,9 @@ test "on any tile, a call's mark shows unless it's covered, and changes no other
   for tile in whole_map.tiles() {
     chase = with_mark_on(setting, tile)
     var marked = copy plain
+    if plain.at(tile) == "#▸" { marked.rows[tile.y][2 * tile.x] = '▸' }
     edit place = marked.rows[tile.y][2 * tile.x + 1]
-    if not "#▸%0123456789()[]".contains("{place}") { place = '↑' }
+    if not "%0123456789()".contains("{place}") { place = '↑' }
     expect Picture.of((edit frame) => draw_chase(edit frame, chase, expected, route)) == marked
   }
 }
@@ -258,6 +259,49 @@ test "a call's mark shows from under a chance that's left out" {
     .of((edit frame) => draw_chase(edit frame, near, expected))
     .over(area)
     .starts_with("▒↑()")
+}
+
+// A tile's two characters, each with its style.
+fn cells_at(tile: Tile, draw: fn(edit Frame)) -> List<(Char, Style)> {
+  var frame = Frame.new((width, grid.rows))
+  draw(edit frame)
+  cells = frame.runs()[tile.y].flat_map(run => run.text.char_list().map(mark => (mark, run.style)))
+  copy cells[2 * tile.x..2 * tile.x + 2]
+}
+
+test "a call's mark is beside the way that the van or a gate points, which keeps its colors" (
+  map_number: u32,
+  is_planning: Bool,
+) {
+  setting = Setting.new(map_number)
+  plan = Plan.new(Chase.new(setting))
+  gates = setting.country.fields.filter_map(field => field.gate)
+  for gate in gates.first_items(8) {
+    // The van may share its tile with the balloon too.
+    parked = Setting { ..setting, van_start: gate.lane }
+    overhead = with_balloon_at(parked, gate.lane.middle())
+    for (start, tile) in [(parked, gate.inside), (parked, gate.lane), (overhead, gate.lane)] {
+      var plain = Chase.new(start), marked = with_mark_on(start, tile)
+      for way in [none] + setting.country.exits(gate.lane).map(exit => some(exit)) {
+        if way is some(direction) {
+          plain.steer(direction)
+          marked.steer(direction)
+        }
+
+        [before, after] = [plain, marked].map(chase => cells_at(tile, (edit frame) => {
+          if is_planning {
+            draw_plan(edit frame, chase, plan)
+          } else {
+            draw_chase(edit frame, chase, plan.forecast())
+          }
+        })) else panic("there are two")
+
+        if before.any(cell => cell.0 is '(' | ')') { continue }
+        pointer = before.last_where(cell => cell.0 is not '#' | ']') else panic("it has one")
+        expect after[0] == pointer and after[1].0 == '↑'
+      }
+    }
+  }
 }
 
 test "the van points the way that it will go" {
