@@ -20,7 +20,7 @@ It needs a UTF-8 terminal of at least 80 by 24. A chase takes up to about a minu
 
 Shaded fields are where she may land, and white dots are her course if the reported winds hold. They won't. So no chance reads more than 95% until she has picked a field. When the reported winds lead to no field, the dots follow a nearby guess that does. If the forecast is somewhere that you can't reach in time, use the radio. Every map can be played for full marks, though it may take a retry to learn its winds.
 
-While a call is still to take effect, ↑ for a climb or ↓ for a descent marks where she'll be when it does. Like the dots, it goes by the reported wind, so it can move if that has changed. A gate, a field's chance or letter, the balloon or the van can hide it.
+While a call is still to take effect, ↑ for a climb or ↓ for a descent marks where she'll be when it does. Like the dots, it goes by the reported wind, so it can move if that has changed. It shares a tile with a gate or the van, as in `▸↑` or `[↑`, but the balloon or a field's chance or letter can hide it.
 
 ## The plan
 Up and down select No call, Climb or Descend, and the map shows the forecast and the call's mark that you'd get. Each choice has a rating, which is your mean score over the flights that the forecast tries, assuming that you head for the right gate. Below are its likeliest fields, lettered on the map, each with its chance, the earliest that the van can be at its gate, and her earliest touchdown there. Left and right select a field, and light a quickest route to its gate.

@@ -68,13 +68,17 @@ fn ford_text(exits: [Direction]) -> Str {
 }
 
 // The arrow points at the lane that the gate opens onto, since a corner may have two beside it.
-fn gate_text(gate: Gate) -> Str {
+fn gate_pointer(gate: Gate) -> Str {
   match (gate.lane.x - gate.inside.x, gate.lane.y - gate.inside.y) {
-    (-1, _) => "◂#"
-    (1, _) => "#▸"
-    (_, -1) => "▴#"
-    else => "▾#"
+    (-1, _) => "◂"
+    (1, _) => "▸"
+    (_, -1) => "▴"
+    else => "▾"
   }
+}
+
+fn gate_text(gate: Gate) -> Text {
+  if gate.lane.x > gate.inside.x { "#{gate_pointer(gate)}" } else { "{gate_pointer(gate)}#" }
 }
 
 fn paint(edit frame: Frame, tile: Tile, tile_look: Look) {
@@ -88,17 +92,24 @@ fn draw_country(edit frame: Frame, country: Country) {
   }
 }
 
-table van_text(direction: Direction) -> Str {
-  :north => "▲▲"
-  :east  => "[►"
-  :south => "▼▼"
-  :west  => "◄]"
+// The van with a whole tile to itself, and with just the left-hand character. It has no direction
+// while it's parked.
+table van_texts(direction: Direction?) -> (Str, Str) {
+  none         => ("[]", "[")
+  some(:north) => ("▲▲", "▲")
+  some(:east)  => ("[►", "►")
+  some(:south) => ("▼▼", "▼")
+  some(:west)  => ("◄]", "◄")
 }
 
 // The van points the way that it will turn, so that the player can see that their key was taken.
-fn draw_van(edit frame: Frame, van: Van) {
-  text = if van.is_moving { van_text(van.next_turn else van.heading) } else { "[]" }
-  paint(edit frame, van.at, look(text, palette.black, palette.van))
+fn draw_van(edit frame: Frame, van: Van, shares_tile: Bool = false) {
+  (whole, half) = van_texts(if van.is_moving { van.next_turn else van.heading } else { none })
+  paint(
+    edit frame,
+    van.at,
+    look(if shares_tile { half } else { whole }, palette.black, palette.van),
+  )
 }
 
 const balloon_look = look("()", palette.white, palette.balloon)
@@ -191,9 +202,13 @@ fn draw_arrow(edit frame: Frame, tile: Tile, request: Request, style: Style = ar
   frame.put(tile.x * tile_width + 1, tile.y, call_arrow(request), style)
 }
 
-// It leaves a gate whole, and is lit where it's on the route, so that that has no gap.
+// It leaves a gate its pointer, and is lit where it's on the route, so that that has no gap.
 fn draw_call_mark(edit frame: Frame, country: Country, mark: CallMark, route: Trip?) {
-  if country.fields.any(field => field.gate?.inside == some(mark.tile)) { return }
+  if country.fields.first_where(field => field.gate?.inside == some(mark.tile))?.gate
+      is some(gate) {
+    paint(edit frame, mark.tile, look(gate_pointer(gate), palette.black, palette.grass))
+  }
+
   is_on_route = route is some(trip) and trip.tiles.has(mark.tile)
   style = if is_on_route { Style { ..route_style, bold: true } } else { arrow_style }
   draw_arrow(edit frame, mark.tile, mark.request, style)
@@ -210,7 +225,8 @@ pub fn draw_chase(edit frame: Frame, chase: Chase, forecast: Forecast?, route: T
   }
 
   if route is some(trip) { draw_route(edit frame, chase.country, trip) }
-  if chase.call_mark() is some(mark) { draw_call_mark(edit frame, chase.country, mark, route) }
+  call_mark = chase.call_mark()
+  if call_mark is some(mark) { draw_call_mark(edit frame, chase.country, mark, route) }
   if forecast is some(expected) {
     for chance in expected.chances {
       draw_chance(edit frame, chase.country.fields[chance.field], chance.percent, chase.balloon.at)
@@ -219,7 +235,13 @@ pub fn draw_chase(edit frame: Frame, chase: Chase, forecast: Forecast?, route: T
 
   draw_meeting_place(edit frame, chase)
   draw_balloon(edit frame, chase.balloon.at, route)
-  draw_van(edit frame, chase.van)
+  if call_mark is some(mark) and mark.tile == chase.van.at {
+    // The mark is drawn again, since the van's tile goes over the balloon.
+    draw_van(edit frame, chase.van, shares_tile: true)
+    draw_call_mark(edit frame, chase.country, mark, route)
+  } else {
+    draw_van(edit frame, chase.van)
+  }
 }
 
 // The chase as it would look after the selected choice, with its fields lettered.
