@@ -1,7 +1,7 @@
 # Notes
 
 ## Open questions about the spec
-- May a call's mark use winds that haven't been reported? The ticket asks for the tile "where she'll be", but the plan has to show the same mark, and it knows no more than I do (rules 3, 10 and 14). So the mark goes by the reports. It's exact while her reported wind holds, and it may move if that wind is out of date.
+None.
 
 ## Rules that must always hold
 1. She lands in the nearest clear field downwind that has a gate, and never in crops, woods, water or among livestock.
@@ -21,6 +21,7 @@
 15. There's never more than one such mark on the map, and there's none from the moment that she picks her field until the result.
 16. I never see 100% before she has picked a field, and I never see part of a chance.
 17. Neither the van nor a gate hides a call's mark before the result.
+18. The warning that a call may be too late knows no more than I do, and the plan's is the one that I get by making that call then.
 
 ## Other rules
 - A field is downwind if its middle is within 45° of the wind, and "nearest" is measured to that middle. Of two fields that are equally near, she takes the one that the map lists first.
@@ -47,7 +48,9 @@
 - The route keeps to its gate until I keep another, so Enter on a choice with no forecast leaves it alone. Once she picks her field, it leads to her gate instead. There's none until I keep one, on the result, or after a retry or a new map.
 - While a call is still to take effect, ↑ or ↓ marks the tile that the latest report of her wind would carry her to by then, and the panel's line begins with the same arrow. If that's off the map, the mark is on the nearest tile at the edge. It stays even if there's no forecast, or the forecast has her picking a field first, so it isn't always on the dots.
 - In the plan, Climb and Descend show that call's mark, and No call shows that of a call that's still to take effect.
-- That mark is the right-hand character of its tile, as on the result, and is lit where it's on the route. On a gate's tile, the left-hand one is the gate's pointer. On the van's, it's the way that the van points, or `[` if it's parked, and both go over the balloon. Only the balloon, or a field's chance or letter, may cover the mark.
+- While a call is still to take effect, the panel says "May be too late" under its line just when, if the latest report of her wind held, she'd pick her field before the call is due or just as it's due. The map's edge and a lack of fields both count. It's only a warning: she still agrees, and the mark stays where it is.
+- The plan has the same words under its three choices, just when the call whose mark it's showing would have them, even if that choice has no forecast.
+- A call's mark is the right-hand character of its tile, as on the result, and is lit where it's on the route. On a gate's tile, the left-hand one is the gate's pointer. On the van's, it's the way that the van points, or `[` if it's parked, and both go over the balloon. Only the balloon, or a field's chance or letter, may cover the mark.
 - The result marks her track with ↑ or ↓ where each call took effect. Only the balloon, the van or a later mark may cover one.
 - The van starts at the gate of the field that she takes off from.
 - A tile is 250 m. The van takes 30 seconds for a tile of lane, and two minutes for a ford. It stops at a dead end, and at a T-junction if no turn has been chosen.

@@ -22,8 +22,12 @@ Shaded fields are where she may land, and white dots are her course if the repor
 
 While a call is still to take effect, ↑ for a climb or ↓ for a descent marks where she'll be when it does. Like the dots, it goes by the reported wind, so it can move if that has changed. It shares a tile with a gate or the van, as in `▸↑` or `[↑`, but the balloon or a field's chance or letter can hide it.
 
+The panel says "May be too late" under a call if, on the reported wind, she'd have to pick her field by the time that it's due, because she'd be leaving the map or have no field left downwind. She still agrees to the call.
+
+The forecast, the mark and the warning go by the reported wind alone. After a change of wind, a call may take effect on another tile or be given back with no warning, and she may pick a field that wasn't shaded.
+
 ## The plan
-Up and down select No call, Climb or Descend, and the map shows the forecast and the call's mark that you'd get. Each choice has a rating, which is your mean score over the flights that the forecast tries, assuming that you head for the right gate. Below are its likeliest fields, lettered on the map, each with its chance, the earliest that the van can be at its gate, and her earliest touchdown there. Left and right select a field, and light a quickest route to its gate.
+Up and down select No call, Climb or Descend, and the map shows the forecast and the call's mark that you'd get. Any warning for that call is under the three choices. Each choice has a rating, which is your mean score over the flights that the forecast tries, assuming that you head for the right gate. Below are its likeliest fields, lettered on the map, each with its chance, the earliest that the van can be at its gate, and her earliest touchdown there. Left and right select a field, and light a quickest route to its gate.
 
 Escape or `v` closes the plan and changes nothing. Enter makes the call, if any, and keeps the route lit as you drive, with the time that you'd be there. You still steer. Once she picks her field, the route leads to her gate instead. On the result, ↑ and ↓ mark where your calls took effect.
 
