@@ -366,7 +366,8 @@ pub fn Chase.forecast(self) -> Forecast? {
   forecast.make(@country.fields, @knowledge())
 }
 
-// Where the call that's still to take effect will do so, as far as the crew can tell.
+// Where the call that's still to take effect will do so, and whether it may be too late, as far as
+// the crew can tell.
 pub fn Chase.call_mark(self) -> CallMark? {
   claim (result is not none)
     == (@balloon.stage is :drifting
@@ -375,7 +376,7 @@ pub fn Chase.call_mark(self) -> CallMark? {
     0 <= mark.tile.x < grid.columns and 0 <= mark.tile.y < grid.rows
   }
 
-  if @balloon.stage is :drifting { forecast.call_mark(@knowledge()) } else { none }
+  if @balloon.stage is :drifting { forecast.call_mark(@country.fields, @knowledge()) } else { none }
 }
 
 fn Chase.knowledge(self) -> Knowledge {

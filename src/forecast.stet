@@ -126,14 +126,32 @@ fn Guess.wind(self, report: Report, time: Ticks) -> Wind {
 // How many degrees a report of this age is typically out by.
 fn doubt(age: Int) -> F64 { 5.0 * (F64(age) / F64(ticks_per_minute)).sqrt() }
 
-pub data CallMark { tile: Tile, request: Request }
+pub data CallMark { tile: Tile, request: Request, may_be_too_late: Bool }
 
-// Where she'll be when the pending call takes effect, if the report of her wind holds. No trial's
-// track is used, since the call stands even if they all pick a field first, or find none.
-pub fn call_mark(known: Knowledge) -> CallMark? {
+// Where she'll be when the pending call takes effect, if the report of her wind holds, and whether
+// she'd have to pick a field by then. No trial's track is used, since the call stands even if they
+// all pick a field first, or find none.
+pub fn call_mark(fields: [Field], known: Knowledge) -> CallMark? {
   call = try known.radio.pending(known.now)
   wait = call.made_at + radio.delay - known.now
   wind = known.reports.latest[known.radio.level_at(known.now)].wind
-  place = Point { x: known.position.x + wait * wind.east, y: known.position.y + wait * wind.south }
-  CallMark { tile: place.tile().nearest_on_map(), request: call.request }
+  CallMark {
+    tile: carried(known.position, wind, wait).tile().nearest_on_map(),
+    request: call.request,
+    may_be_too_late: stops_drifting_within(wait, fields, known.position, wind),
+  }
+}
+
+fn carried(from: Point, wind: Wind, time: Int) -> Point {
+  Point { x: from.x + time * wind.east, y: from.y + time * wind.south }
+}
+
+// Her fuel doesn't come into it, since she refuses a call that wouldn't be due before that runs
+// low.
+fn stops_drifting_within(wait: Int, fields: [Field], from: Point, wind: Wind) -> Bool {
+  for time in 1..=wait {
+    if Balloon.aloft(fields, carried(from, wind, time), wind) is none { return true }
+  }
+
+  false
 }

@@ -183,7 +183,8 @@ test "if the winds hold, each call's mark stays on the tile where it takes effec
 
   expect chase.call_mark() is none
   for call in chase.radio.calls {
-    expected = CallMark { tile: chase.flight[call.made_at + 24].tile(), request: call.request }
+    tile = chase.flight[call.made_at + 24].tile()
+    expected = CallMark { tile, request: call.request, may_be_too_late: false }
     for time in call.made_at..call.made_at + 24 { expect marks[time] == expected }
   }
 }
@@ -207,11 +208,50 @@ test "a call's mark stays at the edge if the reported wind would carry her off t
   reports = Reports.at_launch(Weather { spells: [[Wind { east, south }; 4]] })
   var known = Knowledge { ..knowledge_at(0, 14), reports }
   known.radio.call(:descend, 0, fuel_time)
-  expect call_mark(known) == CallMark { tile: Tile { x, y }, request: :descend }
+  expect call_mark(wall, known)
+    == CallMark { tile: Tile { x, y }, request: :descend, may_be_too_late: true }
 }
 
 test "a call has its mark even if there's no forecast" {
   var known = knowledge_at(0, 26)
   known.radio.call(:climb, 0, fuel_time)
-  expect make(wall, known) is none and call_mark(known)?.tile == Tile { x: 27, y: 10 }
+  expect make(wall, known) is none and call_mark(wall, known)?.tile == Tile { x: 27, y: 10 }
+}
+
+test "a call may be too late if the reported wind takes her past her last field by the time it's due" {
+  // She's level with the wall after 24 ticks from 24,300, so it's no longer downwind.
+  (x, may_be_too_late) = each((24_299, false), (24_300, true), (25_499, true), (26_000, true))
+  reports = Reports.at_launch(Weather { spells: [[Wind { east: 50, south: 0 }; 4]] })
+  var known = Knowledge { ..knowledge_at(0, 0), position: Point { x, y: 10_500 }, reports }
+  known.radio.call(:climb, 0, fuel_time)
+  expect call_mark(wall, known)?.may_be_too_late == may_be_too_late
+}
+
+test "a call may be too late if she'd leave the map, though there are still fields downwind" {
+  (y, may_be_too_late) = each((240, false), (239, true))
+  reports = Reports.at_launch(Weather { spells: [[Wind { east: 50, south: -10 }; 4]] })
+  var known = Knowledge { ..knowledge_at(0, 0), position: Point { x: 2000, y }, reports }
+  known.radio.call(:climb, 0, fuel_time)
+  expect call_mark(wall, known)?.may_be_too_late == may_be_too_late
+}
+
+test "if the winds hold, a call has the warning all the while just if it's going to be given back" (
+  map_number: u32,
+  request: Request,
+) {
+  // At twice the speed, she nearly always runs out of map or fields before fuel.
+  var setting = Setting.new(map_number)
+  wind = setting.weather.spells[0][1]
+  setting.weather = Weather { spells: [[Wind { east: 2 * wind.east, south: 2 * wind.south }; 4]] }
+  var uncalled = Chase.new(setting)
+  while uncalled.balloon.stage is :drifting and uncalled.now + radio.delay < fuel_time {
+    var chase = uncalled.after_call(request), warnings = Set<Bool>()
+    while chase.call_mark() is some(mark) {
+      warnings.add(mark.may_be_too_late)
+      chase.tick()
+    }
+
+    expect warnings == Set.of([chase.radio.calls.is_empty()])
+    uncalled.tick()
+  }
 }

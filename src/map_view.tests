@@ -212,7 +212,7 @@ test "a call's mark takes one character, and leaves the way that a road leads" {
     ("...", ":↓"),
   )
   country = sketches.roads(sketch)
-  mark = CallMark { tile: Tile { x: 1, y: 1 }, request: :descend }
+  mark = CallMark { tile: Tile { x: 1, y: 1 }, request: :descend, may_be_too_late: false }
   picture = Picture.of((edit frame) => {
     draw_country(edit frame, country)
     draw_call_mark(edit frame, country, mark, none)
