@@ -105,7 +105,14 @@ fn radio_status(chase: Chase) {
     wait = game_time.format(call.made_at + radio.delay - chase.now)
     line = "{map_view.call_arrow(call.request)} To {weather.height(call.level)} m in {wait}"
     ui.label(line, style: Style { color: palette.van })
+    show_call_warning(chase)
   } else {
     ui.label("Each takes {game_time.format(radio.delay)}")
+  }
+}
+
+pub fn show_call_warning(chase: Chase) {
+  if chase.call_mark() is some(mark) and mark.may_be_too_late {
+    ui.label("May be too late", style: Style { color: palette.warning })
   }
 }

@@ -975,3 +975,40 @@ test "in the plan, a call's mark shares a gate's tile with its pointer" {
   game.press("v" + down)
   expect game.tile(2, 2) == "▾↑"
 }
+
+const warning = "May be too late"
+
+// Leaves the van parked, and checks the warning at each tick from now until just before `clock`.
+fn Game.expect_warning_until(edit self, clock: Str, is_shown: Bool) {
+  while @clock() != clock {
+    expect @app.chase.call_mark() is not none and @panel().has(warning) == is_shown
+    @wait(1)
+  }
+}
+
+test "the warning comes with the report that shows the danger, and goes with the call" {
+  var game = Game.new(76)
+  game.wait_until("11:00")
+  game.press("c")
+  game.expect_warning_until("12:00", is_shown: false)
+  expect game.panel()[10..=11] == ["↑ To 900 m in 1:00", warning]
+  game.expect_warning_until("12:25", is_shown: true)
+  expect game.screen().contains("Forget that call!") and not game.screen().contains(warning)
+}
+
+test "the warning goes with a better report, and the call takes effect" {
+  var game = Game.new(191)
+  game.wait_until("15:00")
+  game.press("c")
+  game.expect_warning_until("16:00", is_shown: true)
+  game.expect_warning_until("17:00", is_shown: false)
+  expect game.screen().contains("Level at 900 m.") and not game.screen().contains(warning)
+}
+
+test "there's no warning of a wind that hasn't been reported" {
+  var game = Game.new(58)
+  game.wait_until("13:05")
+  game.press("c")
+  game.expect_warning_until("15:05", is_shown: false)
+  expect game.screen().contains("Forget that call!") and not game.screen().contains(warning)
+}
