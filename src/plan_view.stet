@@ -1,14 +1,20 @@
 // The panel beside the map, while the plan is open.
 import extra/term_ui as ui
 import extra/tui { Style }
+import ./chase { Chase }
 import ./game_time
+import ./instruments
 import ./plan { Choice, Outcome, Plan, Row, letter }
 
 const heading = Style { bold: true }
 
-pub fn show(plan: Plan) {
+pub fn show(chase: Chase, plan: Plan) {
   ui.column(gap: 1, () => {
-    ui.column(() => show_choices(plan))
+    ui.column(() => {
+      show_choices(plan)
+      instruments.show_call_warning(plan.choice.made_in(chase))
+    })
+
     if not plan.rows().is_empty() {
       ui.column(() => show_fields(plan))
       ui.text(

@@ -1,4 +1,3 @@
-import ./chase { Chase }
 import ./grid { Tile }
 import ./setting { Setting }
 import ./sketches
@@ -7,7 +6,8 @@ import ./wind { Wind }
 
 fn panel(chase: Chase) -> Text {
   var session = ui.Session.new((21, 21))
-  frame = session.render((edit provider) => with ui.View = edit provider { show(Plan.new(chase)) })
+  frame =
+    session.render((edit provider) => with ui.View = edit provider { show(chase, Plan.new(chase)) })
   frame.text().trim_end()
 }
 
@@ -31,4 +31,16 @@ test "a row still fits after she has waited for hours" {
   var chase = Chase.new(sketches.along_one_lane(8))
   for _ in 0..1000 * game_time.ticks_per_minute { chase.tick() }
   expect panel(chase).lines()[6] == "►A 100% 1003:35 13:25" and not panel(chase).contains("…")
+}
+
+test "a call with no forecast has its warning too" {
+  weather = Weather { spells: [[Wind { east: -50, south: 0 }; 4]] }
+  chase = Chase.new(Setting { ..sketches.along_one_lane(20), weather })
+  expect panel(chase.after_call(:climb)) == """
+    PLAN           rating
+    ►No call  No forecast
+     Climb     Can't call
+     Descend   Can't call
+    May be too late
+    """
 }

@@ -81,7 +81,7 @@ fn map_and_panel(app: App) {
     result_view.show(app.chase)
   } else if app.plan is some(plan) {
     ui.canvas(width: map_width, (edit frame) => map_view.draw_plan(edit frame, app.chase, plan))
-    plan_view.show(plan)
+    plan_view.show(app.chase, plan)
   } else {
     route = app.route()
     ui.canvas(
