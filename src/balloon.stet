@@ -27,6 +27,7 @@ pub type Balloon {
   pub readonly stage: Stage = :drifting,
 }
   claim if @stage is :drifting { @choice.from == @at }
+  claim if @stage is :drifting { @at.tile().is_on_map() }
 
 pub spec fn Balloon.obeys_pilot(self, fields: [Field]) -> Bool {
   pilot.is_best_field(fields, @choice.field, @choice.from, @choice.wind)

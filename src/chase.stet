@@ -1,5 +1,5 @@
 // One chase, from start to finish. It knows nothing about the screen or the real clock.
-import ./balloon { Balloon, Stage, fuel_time, steps_down }
+import ./balloon { Balloon, Stage, can_drift_at, drift_has_no_gaps, fuel_time, steps_down }
 import ./country { Country, Gate, a_step_joins, gates_stay_in_reach, is_road_step }
 import ./forecast { CallMark, Forecast, Knowledge, Landing }
 import ./game_time { Ticks, ticks_per_minute }
@@ -56,6 +56,8 @@ pub type Chase {
   claim if @balloon.stage is :drifting {
     @now - @reports.latest[@radio.level_at(@now)].made_at <= @now % (2 * ticks_per_minute)
   }
+  // She only agrees to a call that's due before her fuel runs low.
+  claim every call in @radio.calls { call.made_at + radio.delay < fuel_time }
   // A call that's given back never buys a fourth.
   claim @calls_agreed <= 3
   claim if @balloon.stage is :drifting { @calls_agreed == @radio.calls.size }
@@ -383,8 +385,8 @@ fn Chase.knowledge(self) -> Knowledge {
   Knowledge { now: @now, position: @balloon.at, radio: @radio, reports: @reports }
 }
 
-// Whatever the real winds are, or are going to be, the same reports give the same forecast and
-// mark.
+// Whatever the real winds are, or are going to be, the same reports give the same forecast, mark
+// and warning.
 pub proof fn forecast_uses_only_reports(a: Chase, b: Chase) {
   require a.reports == b.reports and a.radio == b.radio and a.now == b.now
   require a.country == b.country and a.balloon.at == b.balloon.at
@@ -404,7 +406,7 @@ pub proof fn only_an_agreed_call_is_marked(chase: Chase, request: Request) {
 }
 
 // While she drifts in the wind that was reported, the mark stays on its tile until the call takes
-// effect, and then that's where she is.
+// effect, and then that's where she is. Its warning doesn't change either.
 pub fn mark_is_right_while_the_report_holds(before: Chase) -> Bool {
   claim result
 
@@ -420,4 +422,26 @@ pub fn mark_is_right_while_the_report_holds(before: Chase) -> Bool {
 
   if after.now == call.made_at + radio.delay { return after.balloon.at.tile() == mark.tile }
   after.reports.latest[after.radio.level_at(after.now)].wind != wind or after.call_mark() == mark
+}
+
+// In the wind that was reported, she never gives a call back without the warning, and never acts on
+// one that has it.
+pub fn warning_is_right_while_the_report_holds(before: Chase) -> Bool {
+  claim result
+
+  var after = copy before
+  after.tick()
+  mark = before.call_mark() else return true
+  call = before.radio.pending(before.now) else return false
+  level = before.radio.level_at(before.now)
+  wind = before.weather.wind_at(level, before.now)
+  if before.reports.latest[level].wind != wind { return true }
+  wait = call.made_at + radio.delay - before.now
+  prove mark.may_be_too_late
+    == not can_drift_at(before.country.fields, wind.carry_for(wait, before.balloon.at), wind)
+  prove (after.balloon.stage is :drifting)
+    == can_drift_at(before.country.fields, wind.carry(before.balloon.at), wind)
+  proof drift_has_no_gaps(before.country.fields, before.balloon.at, wind, wait)
+  if after.balloon.stage is not :drifting { return mark.may_be_too_late }
+  wait > 1 or not mark.may_be_too_late
 }

@@ -135,23 +135,10 @@ pub fn call_mark(fields: [Field], known: Knowledge) -> CallMark? {
   call = try known.radio.pending(known.now)
   wait = call.made_at + radio.delay - known.now
   wind = known.reports.latest[known.radio.level_at(known.now)].wind
-  CallMark {
-    tile: carried(known.position, wind, wait).tile().nearest_on_map(),
-    request: call.request,
-    may_be_too_late: stops_drifting_within(wait, fields, known.position, wind),
-  }
-}
+  place = wind.carry_for(wait, known.position)
 
-fn carried(from: Point, wind: Wind, time: Int) -> Point {
-  Point { x: from.x + time * wind.east, y: from.y + time * wind.south }
-}
-
-// Her fuel doesn't come into it, since she refuses a call that wouldn't be due before that runs
-// low.
-fn stops_drifting_within(wait: Int, fields: [Field], from: Point, wind: Wind) -> Bool {
-  for time in 1..=wait {
-    if Balloon.aloft(fields, carried(from, wind, time), wind) is none { return true }
-  }
-
-  false
+  // A steady wind never brings her back over the map, or puts a field downwind again, so it's
+  // enough to look at the end. Her fuel doesn't come into it, since she'd have refused the call.
+  may_be_too_late = Balloon.aloft(fields, place, wind) is none
+  CallMark { tile: place.tile().nearest_on_map(), request: call.request, may_be_too_late }
 }

@@ -23,6 +23,10 @@ pub fn Wind.kmh(self) -> F64 { F64(@east * @east + @south * @south).sqrt() / one
 // Where this wind takes a balloon in one tick.
 pub fn Wind.carry(self, from: Point) -> Point { Point { x: from.x + @east, y: from.y + @south } }
 
+pub fn Wind.carry_for(self, ticks: Int, from: Point) -> Point {
+  Point { x: from.x + ticks * @east, y: from.y + ticks * @south }
+}
+
 test "9 km/h to the east is 12.5 m a tick, and north is up" {
   expect Wind.blowing(90.0, 9.0) == Wind { east: 50, south: 0 }
   expect Wind.blowing(0.0, 9.0) == Wind { east: 0, south: -50 }

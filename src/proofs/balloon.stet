@@ -45,3 +45,15 @@ proof fn squares_keep_order(a: Int, b: Int) {
 proof fn products_keep_order(a: Int, b: Int, factor: Int) {
   claim if a <= b and factor >= 0 { a * factor <= b * factor }
 }
+
+// If she could still be drifting after some ticks of one wind, she doesn't stop in the first.
+pub proof fn drift_has_no_gaps(fields: [Field], from: Point, wind: Wind, ticks: Int) {
+  require from.tile().is_on_map() and ticks >= 1
+
+  spec (next, end) = (wind.carry(from), wind.carry_for(ticks, from))
+  claim if can_drift_at(fields, end, wind) { can_drift_at(fields, next, wind) }
+
+  prove every field in fields {
+    if pilot.is_suitable(field, end, wind) { pilot.is_suitable(field, next, wind) }
+  }
+}
