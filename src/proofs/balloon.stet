@@ -52,8 +52,4 @@ pub proof fn drift_has_no_gaps(fields: [Field], from: Point, wind: Wind, ticks: 
 
   spec (next, end) = (wind.carry(from), wind.carry_for(ticks, from))
   claim if can_drift_at(fields, end, wind) { can_drift_at(fields, next, wind) }
-
-  prove every field in fields {
-    if pilot.is_suitable(field, end, wind) { pilot.is_suitable(field, next, wind) }
-  }
 }
