@@ -1,4 +1,5 @@
-// Why rounding never spoils a step of her way down.
+// Why rounding never spoils a step of her way down, and why a steady drift can be judged by its
+// end.
 part of balloon
 
 // She has (dx, dy) to go, which rounds down to `distance`, and steps by (sx, sy).
