@@ -1,34 +1,25 @@
 # Notes
 
-## Open questions about the spec
-None.
-
 ## Rules that must always hold
 1. She lands in the nearest clear field downwind that has a gate, and never in crops, woods, water or among livestock.
 2. I can always drive to her: every gate is on a lane that joins the one I start on.
-3. The forecast knows no more than I do. It uses only winds that have already been reported.
-4. I get three radio calls. Each is spent once, and moves her one level exactly two minutes later, unless it's given back. A call that is refused costs nothing.
+3. The forecast, the plan and the warning that a call may be too late know no more than I do. They use only winds that have already been reported.
+4. I get three radio calls, and one that she refuses costs nothing. Any other is spent once and moves her one level exactly two minutes later, or else never takes effect and is given back as she picks her field. One that's given back never buys a fourth, or changes where or when she lands.
 5. The van keeps to lanes and fords, and never jumps.
 6. I'm scored on the time from her touchdown until the van is at her gate, and a longer wait never scores more.
-7. Once she has picked a field, every call that shows as spent took effect, exactly two minutes after I made it, and no call that took effect is given back.
-8. A call that's given back never buys a fourth, or changes where or when she lands.
-9. She touches down exactly when the countdown said that she would.
-10. Looking at the plan never changes the chase, and the plan knows no more than I do.
-11. What the plan shows for a call is exactly the forecast that I get by making that call then.
-12. Following the lit route without delay gets the van there at exactly the time shown, and no drive is quicker.
-13. A call's mark changes nothing else: not her flight, the forecast, the ratings or the score.
-14. The mark that the plan shows for a call is the one that I get by making that call then.
-15. There's never more than one such mark on the map, and there's none from the moment that she picks her field until the result.
-16. I never see 100% before she has picked a field, and I never see part of a chance.
-17. Neither the van nor a gate hides a call's mark before the result.
-18. The warning that a call may be too late knows no more than I do, and the plan's is the one that I get by making that call then.
+7. She touches down exactly when the countdown said that she would.
+8. Looking at the plan never changes the chase, and a call's mark changes nothing else: not her flight, the forecast, the ratings or the score.
+9. The forecast, the mark and the warning that the plan shows for a call are exactly those that I get by making that call then.
+10. Following the lit route without delay gets the van there at exactly the time shown, and no drive is quicker.
+11. Before the result, the map never has more than one call's mark, and has none once she has picked her field. Neither the van nor a gate hides it.
+12. I never see 100% before she has picked a field, and I never see part of a chance.
 
 ## Other rules
 - A field is downwind if its middle is within 45° of the wind, and "nearest" is measured to that middle. Of two fields that are equally near, she takes the one that the map lists first.
 - She picks her field after 18 minutes, or sooner if drifting on would take her off the map or leave no suitable field downwind. She chooses by the wind that last carried her, even if a new wind has just reached her.
 - She then flies straight to the field's middle at about 16 km/h, whatever the wind does, since that's the van's time to reach the gate.
 - From the moment that she picks, the panel gives the exact game time until touchdown, as in "LANDING in 15:45", whether or not the van is at her gate. It ends at 0:05.
-- Full marks need only be possible for a crew that knows the winds. A map is dealt if such a crew could be at her gate with a minute in hand.
+- Full marks need only be possible for a crew that knows the winds. A map is dealt if such a crew could be at her gate with 1:55 in hand, by the plan's clock.
 - Only grass is clear, and not every grass field has a gate.
 - There are four levels, from 300 m to 1,200 m, and she starts at 600 m. The winds change every three minutes.
 - She reports the wind at her level every two minutes, and on reaching a new level. All four levels are reported at launch and every eight minutes. Reports stop once she has picked a field.
