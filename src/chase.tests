@@ -1,10 +1,9 @@
+import ./crew { chase_at, run_until }
 import ./game_time { ticks_per_minute }
 import ./sketches
 
-fn chase_on(map_number: u32) -> Chase { Chase.new(Setting.new(map_number)) }
-
 test "she's down within the hour, in a field whose gate the van can reach" (map_number: u32) {
-  var chase = chase_on(map_number)
+  var chase = chase_at(map_number, 0)
   for _ in 0..60 * ticks_per_minute {
     chase.tick()
     expect chase.balloon.at.tile().is_on_map()
@@ -17,7 +16,7 @@ test "she's down within the hour, in a field whose gate the van can reach" (map_
 }
 
 test "a call leaves her track alone for two minutes, and then bends it" {
-  var called = chase_on(each(1, 2, 3))
+  var called = chase_at(each(1, 2, 3), 0)
   var left_alone = copy called
   called.call(each(Request.all))
   for _ in 0..2 * ticks_per_minute {
@@ -32,20 +31,19 @@ test "a call leaves her track alone for two minutes, and then bends it" {
 }
 
 test "she takes no calls once she has picked a field" {
-  var chase = chase_on(1)
+  var chase = chase_at(1, 0)
   while chase.balloon.stage is :drifting { chase.tick() }
   chase.call(:climb)
   expect chase.news == :refused(:too_late) and chase.radio.calls_left() == 3
 }
 
 test "she reports her own level every two minutes and on arrival, and the office all every eight" {
-  var chase = chase_on(1)
-  for _ in 0..30 { chase.tick() }
+  var chase = chase_at(1, 30)
   expect chase.reports.latest.map(report => report.made_at) == [0, 24, 0, 0]
   chase.call(:climb)
-  for _ in 30..60 { chase.tick() }
+  run_until(edit chase, 60)
   expect chase.reports.latest.map(report => report.made_at) == [0, 48, 54, 0]
-  for _ in 60..100 { chase.tick() }
+  run_until(edit chase, 100)
   expect chase.reports.latest.all(report => report.made_at == 96)
 }
 
@@ -56,7 +54,7 @@ test "reports keep to their timetable for a whole chase, whatever the calls" (
   map_number: u32,
   orders: [Order; 5],
 ) {
-  var chase = chase_on(map_number), due = List<(Int, Request)>(), time = 0
+  var chase = chase_at(map_number, 0), due = List<(Int, Request)>(), time = 0
   for order in orders {
     time += order.after % 64
     due.push((time, order.request))
@@ -87,7 +85,7 @@ test "reports keep to their timetable for a whole chase, whatever the calls" (
 }
 
 test "a wind that nobody has reported yet doesn't change the forecast" (map_number: u32) {
-  var real = chase_on(map_number)
+  var real = chase_at(map_number, 0)
   var other = copy real
   for spell in 1..other.weather.spells.size { other.weather.spells[spell].reverse() }
 
@@ -105,25 +103,21 @@ test "a wind that nobody has reported yet doesn't change the forecast" (map_numb
 
 fn chase_along_one_lane(field_x: Int = 8) -> Chase { Chase.new(sketches.along_one_lane(field_x)) }
 
-fn Chase.run_until(edit self, time: Ticks) {
-  for _ in @now..time { @tick() }
-}
-
 test "her wait runs from touchdown until the van reaches the gate, and then stops" {
   var chase = chase_along_one_lane()
-  chase.run_until(200)
+  run_until(edit chase, 200)
   expect chase.balloon.stage == :down(161) and chase.wait() == 39 and not chase.has_met()
   chase.steer(:east)
-  chase.run_until(400)
+  run_until(edit chase, 400)
   expect chase.has_met() and chase.now == 201 + 7 * 6 and chase.wait() == 82
 }
 
 test "a van that's parked at the gate means no wait, but only once she's down" {
   var chase = chase_along_one_lane()
   chase.steer(:east)
-  chase.run_until(45)
+  run_until(edit chase, 45)
   chase.brake()
-  chase.run_until(160)
+  run_until(edit chase, 160)
   expect chase.is_van_at_gate() and not chase.has_met()
   chase.tick()
   expect chase.has_met() and chase.wait() == 0
@@ -132,13 +126,13 @@ test "a van that's parked at the gate means no wait, but only once she's down" {
 test "passing the gate before she has picked the field counts for nothing" {
   var chase = chase_along_one_lane()
   chase.steer(:east)
-  chase.run_until(200)
+  run_until(edit chase, 200)
   expect chase.van.at.x == 11 and not chase.has_met()
 }
 
 test "the van stops at the gate that she has picked, even with a key held down" {
   var chase = chase_along_one_lane(field_x: 20)
-  chase.run_until(120)
+  run_until(edit chase, 120)
   while chase.balloon.stage is not :down(_) {
     chase.steer(:east)
     chase.tick()
@@ -149,11 +143,11 @@ test "the van stops at the gate that she has picked, even with a key held down" 
 
 test "a call is given back if she runs out of fields before it takes effect" {
   var chase = chase_along_one_lane()
-  chase.run_until(150)
+  run_until(edit chase, 150)
   chase.call(:climb)
-  chase.run_until(160)
+  run_until(edit chase, 160)
   expect chase.news == :call_given_back
-  chase.run_until(200)
+  run_until(edit chase, 200)
   expect chase.news == :landed and chase.radio.calls_left() == 3
 }
 

@@ -3,25 +3,14 @@ import ./crew
 import ./grid { Tile }
 import ./sketches
 
-// Plays the real chase with these calls, and parks the van at `target` if there is one.
-fn played(map_number: u32, plan: Radio, target: Tile?) -> Chase {
-  var chase = Chase.new(Setting.new(map_number))
-  while chase.balloon.stage is not :down(_) {
-    for call in plan.calls.filter(each => each.made_at == chase.now) { chase.call(call.request) }
-    if chase.van.delay <= 1 and target is some(tile) {
-      if crew.way_to(chase, tile) is some(way) { chase.steer(way) } else { chase.brake() }
-    }
-
-    chase.tick()
-  }
-
-  chase
-}
-
 test "every map can be played for full marks" (map_number: u32) {
-  plan = winning_calls(Setting.new(map_number)) else panic("it can't be won")
-  rehearsal = played(map_number, plan, none)
-  chase = played(map_number, plan, rehearsal.meeting_gate()?.lane)
+  setting = Setting.new(map_number)
+  winning = winning_calls(setting) else panic("it can't be won")
+  calls = winning.calls.map(call => (Int(call.made_at), call.request))
+  gate = crew.landed(setting, calls).meeting_gate() else panic("she's down")
+  var chase = Chase.new(setting)
+  crew.drive_to(edit chase, gate.lane, calls)
+  crew.run_until_down(edit chase, calls)
   expect chase.has_met() and chase.wait() == 0
 }
 

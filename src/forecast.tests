@@ -1,5 +1,6 @@
 import ./balloon { fuel_time }
 import ./chase { Chase }
+import ./crew { run_until }
 import ./setting { Setting }
 import ./sketches { plot }
 import ./weather { Weather }
@@ -113,7 +114,7 @@ test "if the winds hold, she flies just the course that was forecast" (
   var setting = Setting.new(map_number)
   setting.weather = Weather { spells: [setting.weather.spells[0]] }
   var chase = Chase.new(setting)
-  for _ in 0..now % 48 { chase.tick() }
+  run_until(edit chase, now % 48)
   chase.call(request)
   expected = chase.forecast() else panic("no forecast")
   var flown = List<Point>()
@@ -131,7 +132,7 @@ test "it still names her field as she reaches a wind that leads to none" {
   weather = Weather { spells: [[east, east, west, west]] }
   var chase = Chase.new(Setting { ..sketches.along_one_lane(20), weather })
   chase.call(:climb)
-  for _ in 0..24 { chase.tick() }
+  run_until(edit chase, 24)
   expect chase.forecast()?.chances == some([Chance { field: 0, percent: 95 }])
 }
 
@@ -193,12 +194,12 @@ test "a call's mark goes by the report of her wind, until a newer one arrives" {
   // The wind turns at 3:00, and she reports that at 4:00.
   spells = [[Wind { east: 50, south: 0 }; 4], [Wind { east: 150, south: 0 }; 4]]
   var chase = Chase.new(Setting { ..sketches.along_one_lane(20), weather: Weather { spells } })
-  for _ in 0..36 { chase.tick() }
+  run_until(edit chase, 36)
   chase.call(:climb)
   expect chase.call_mark()?.tile == Tile { x: 3, y: 1 }
-  for _ in 36..48 { chase.tick() }
+  run_until(edit chase, 48)
   expect chase.call_mark()?.tile == Tile { x: 5, y: 1 }
-  for _ in 48..60 { chase.tick() }
+  run_until(edit chase, 60)
   expect chase.balloon.at.tile() == Tile { x: 5, y: 1 } and chase.call_mark() is none
 }
 

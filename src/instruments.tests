@@ -1,3 +1,4 @@
+import ./crew { run_until }
 import ./setting { Setting }
 import ./sketches
 import ./weather { Weather }
@@ -10,10 +11,6 @@ fn panel(chase: Chase) -> List<Text> {
   })
 
   frame.text().lines().map(line => "{line}")
-}
-
-fn run_until(edit chase: Chase, time: Int) {
-  for _ in chase.now..time { chase.tick() }
 }
 
 test "each height shows its own latest report, and its age" {

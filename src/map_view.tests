@@ -1,7 +1,7 @@
 // These read the map back from the characters that were drawn, as a player would.
 import colors
 import ./balloon { Balloon }
-import ./crew
+import ./crew { finished, landed }
 import ./forecast { Chance }
 import ./grid { Area }
 import ./setting { Setting }
@@ -185,8 +185,7 @@ test "the plan letters each listed field, and hides no gate or chance" (
   now: u8,
   choice: u8,
 ) {
-  var chase = Chase.new(Setting.new(map_number))
-  for _ in 0..now { chase.tick() }
+  chase = crew.chase_at(map_number, now)
   var plan = Plan.new(chase)
   for _ in 0..choice % 3 { plan.move_choice(1) }
   picture = Picture.of((edit frame) => draw_plan(edit frame, chase, plan))
@@ -322,11 +321,7 @@ test "her field is marked, and the result has both tracks from end to end" (map_
   var flown = Set.of([chase.balloon.at.tile()]), driven = Set.of([chase.van.at])
   start = chase.van.at
   while not chase.has_met() {
-    if chase.van.delay <= 1 and chase.meeting_gate() is some(gate) {
-      if crew.way_to(chase, gate.lane) is some(way) { chase.steer(way) }
-    }
-
-    chase.tick()
+    crew.step(edit chase, goal: chase.meeting_gate()?.lane)
     flown.add(chase.balloon.at.tile())
     driven.add(chase.van.at)
   }
@@ -350,22 +345,6 @@ test "her field is marked, and the result has both tracks from end to end" (map_
   expect result.tiles_with("●").union(covered) == flown.union(covered)
   lines = result.tiles_with("╋┣┻┗┫┃┛╹┳┏━╺┓╻╸")
   expect lines.union(covered) == driven.union(covered)
-}
-
-// Makes each call at its time, and drives to her gate once she's down.
-fn finished(setting: Setting, calls: [(Int, Request)]) -> Chase {
-  var chase = Chase.new(setting)
-  while not chase.has_met() {
-    for call in calls.filter(each => each.0 == chase.now) { chase.call(call.1) }
-    if chase.balloon.stage is :down(_) and chase.van.delay <= 1 {
-      gate = chase.meeting_gate() else panic("she's down")
-      if crew.way_to(chase, gate.lane) is some(way) { chase.steer(way) }
-    }
-
-    chase.tick()
-  }
-
-  chase
 }
 
 fn result_of(chase: Chase) -> Picture { Picture.of((edit frame) => draw_result(edit frame, chase)) }
@@ -455,14 +434,8 @@ fn lit_tiles(chase: Chase, route: Trip? = none) -> Set<Tile> {
   lit
 }
 
-fn after_touchdown(setting: Setting) -> Chase {
-  var chase = Chase.new(setting)
-  while chase.balloon.stage is not :down(_) { chase.tick() }
-  chase
-}
-
 test "without colors, her gate can be found though the balloon is on top of it" {
-  chase = after_touchdown(Setting.new(343))
+  chase = landed(Setting.new(343))
   gate = chase.meeting_gate() else panic("she's down")
   expect Picture.of((edit frame) => draw_chase(edit frame, chase, none)).at(gate.inside) == "()"
   expect lit_tiles(chase) == Set.of([gate.lane])
@@ -479,7 +452,7 @@ test "without colors, just the lane outside her gate stands out, wherever that g
       start = Point { ..area.middle(), x: 0 }
       setting.balloon = Balloon.aloft(setting.country.fields, start, setting.balloon.choice.wind)
         else panic("no field")
-      expect lit_tiles(after_touchdown(setting)) == Set.of([lane])
+      expect lit_tiles(landed(setting)) == Set.of([lane])
     }
   }
 }
@@ -568,13 +541,7 @@ test "with 16 colors, a hedge doesn't look like clear grass" {
 test "every mark on the map and the result can be seen, with 16 colors or 256" (map_number: u32) {
   at_launch = Chase.new(Setting.new(map_number))
   called = at_launch.after_call(:climb)
-  var landed = after_touchdown(Setting.new(map_number))
-  gate = landed.meeting_gate() else panic("she's down")
-  while not landed.has_met() {
-    if landed.van.delay <= 1 and crew.way_to(landed, gate.lane) is some(way) { landed.steer(way) }
-    landed.tick()
-  }
-
+  met = finished(Setting.new(map_number))
   for support in [colors.ColorSupport.ansi16, :ansi256] {
     invisible = [
       invisible_marks(
@@ -582,12 +549,12 @@ test "every mark on the map and the result can be seen, with 16 colors or 256" (
         (edit frame) => draw_chase(edit frame, at_launch, at_launch.forecast()),
       ),
       invisible_marks(support, (edit frame) => draw_chase(edit frame, called, called.forecast())),
-      invisible_marks(support, (edit frame) => draw_chase(edit frame, landed, none)),
+      invisible_marks(support, (edit frame) => draw_chase(edit frame, met, none)),
       invisible_marks(
         support,
         (edit frame) => draw_plan(edit frame, at_launch, Plan.new(at_launch)),
       ),
-      invisible_marks(support, (edit frame) => draw_result(edit frame, landed)),
+      invisible_marks(support, (edit frame) => draw_result(edit frame, met)),
     ]
     expect Set.of(invisible.flat_map(marks => marks.keys())) == Set()
   }

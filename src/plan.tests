@@ -1,15 +1,9 @@
-import ./crew
+import ./crew { chase_at }
 import ./grid { Tile }
 import ./setting { Setting }
 import ./sketches
 import ./weather { Weather }
 import ./wind { Wind }
-
-fn chase_at(map_number: u32, now: Int) -> Chase {
-  var chase = Chase.new(Setting.new(map_number))
-  for _ in 0..now { chase.tick() }
-  chase
-}
 
 fn Plan.ratings(self) -> List<Int?> {
   Choice.all.map(choice => if @outcome(choice) is :rated(found) { found.rating } else { none })
@@ -60,7 +54,7 @@ test "a call that she'd refuse is skipped" {
   var chase = chase_at(12, 0)
   for _ in 0..2 {
     chase.call(:climb)
-    for _ in 0..24 { chase.tick() }
+    crew.run_until(edit chase, chase.now + 24)
   }
 
   var plan = Plan.new(chase)
@@ -80,16 +74,6 @@ test "a choice with no forecast has no rating, fields or route" {
   expect plan.rows() == [] and plan.trip() is none
 }
 
-// Drives the quickest way to a gate, and returns when the van got there.
-fn Chase.drive_to(edit self, gate: Tile) -> Ticks {
-  while @van.at != gate {
-    if @van.delay <= 1 and crew.way_to(self, gate) is some(way) { @steer(way) }
-    @tick()
-  }
-
-  @now
-}
-
 test "once she has picked, the only row is what really happens, and the rating is the score" (
   map_number: u32,
   later: u8,
@@ -98,8 +82,9 @@ test "once she has picked, the only row is what really happens, and the rating i
   plan = Plan.new(chase)
   [row] = plan.rows() else panic("there should be one row")
   gate = chase.meeting_gate() else panic("she has picked")
-  expect row.percent == 100 and row.trip.arrival == chase.drive_to(gate.lane)
-  while not chase.has_met() { chase.tick() }
+  crew.drive_to(edit chase, gate.lane)
+  expect row.percent == 100 and row.trip.arrival == chase.now
+  crew.run_until_down(edit chase)
   expect chase.balloon.stage == :down(row.touchdown) and chase.balloon.choice.field == row.field
   expect plan.ratings() == [score.points(chase.wait()), none, none]
 }

@@ -1,3 +1,4 @@
+import ./crew
 import ./grid { Tile }
 import ./setting { Setting }
 import ./sketches
@@ -29,7 +30,7 @@ test "a choice with no forecast says so, and has no rating or fields" {
 
 test "a row still fits after she has waited for hours" {
   var chase = Chase.new(sketches.along_one_lane(8))
-  for _ in 0..1000 * game_time.ticks_per_minute { chase.tick() }
+  crew.run_until(edit chase, 1000 * game_time.ticks_per_minute)
   expect panel(chase).lines()[6] == "►A 100% 1003:35 13:25" and not panel(chase).contains("…")
 }
 

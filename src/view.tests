@@ -1,7 +1,8 @@
 // A Session runs the view with no terminal.
+import ./app { app_with }
 import ./balloon { Balloon, fuel_time }
 import ./chase { Chase }
-import ./crew
+import ./crew { Order }
 import ./grid { Area, Tile }
 import ./radio { Request }
 import ./score
@@ -11,8 +12,10 @@ import ./wind { Wind }
 
 type Game { app: App, session: ui.Session }
 
-fn Game.new(map_number: u32) -> Game {
-  var game = Game { app: App.new(map_number), session: ui.Session.new((80, 24)) }
+fn Game.new(map_number: u32) -> Game { Game.of(App.new(map_number)) }
+
+fn Game.of(take app: App) -> Game {
+  var game = Game { app, session: ui.Session.new((80, 24)) }
   _ = game.screen()
   game
 }
@@ -99,6 +102,15 @@ test "the forecast is shaded, and moves as soon as a call is made" {
   expect game.app.forecast == game.app.chase.forecast()
 }
 
+// Presses the key for the order, if there is one, and lets a tick go by.
+fn Game.drive(edit self, order: Order?) {
+  if order is some(given) {
+    @press(if given is :steer(way) { keys_for(way).0 } else { " " })
+  }
+
+  @wait(1)
+}
+
 // Drives to her gate by the keys, without setting off until `start`.
 fn Game.play(edit self, start: Int) {
   @press(" ")
@@ -107,11 +119,7 @@ fn Game.play(edit self, start: Int) {
   while not @app.chase.has_met() {
     beats += 1
     expect beats < 2000
-    if @app.chase.van.delay <= 1 and crew.likeliest_gate(@app.chase) is some(target) {
-      @press(if crew.way_to(@app.chase, target) is some(way) { keys_for(way).0 } else { " " })
-    }
-
-    @wait(1)
+    @drive(crew.order_toward(@app.chase, crew.likeliest_gate(@app.chase)))
   }
 }
 
@@ -423,16 +431,9 @@ test "nothing shows beside the help in any size of window, at any stage of a cha
   spare_rows: u8,
   time: u16,
 ) {
-  var game = Game.new(map_number)
-  for _ in 0..time % 600 {
-    if game.app.chase.meeting_gate() is some(gate)
-        and crew.way_to(game.app.chase, gate.lane) is some(way) {
-      game.app.steer(way)
-    }
-
-    game.app.tick()
-  }
-
+  var chase = crew.chase_at(map_number, 0)
+  for _ in 0..time % 600 { crew.step(edit chase, goal: chase.meeting_gate()?.lane) }
+  var game = Game.of(app_with(chase))
   game.expect_clean_help((80 + Int(spare_columns), 24 + Int(spare_rows)))
 }
 
@@ -610,7 +611,7 @@ test "Enter makes the selected call just as its key would, and brings the foreca
   var game = Game.new(map_number)
   for _ in 0..now % 192 { game.app.tick() }
   if game.app.chase.balloon.stage is not :drifting { return }
-  var by_key = Game { app: game.app, session: ui.Session.new((80, 24)) }
+  var by_key = Game.of(game.app)
   by_key.press(if is_climb { "c" } else { "d" })
   game.press(if is_climb { "vj" } else { "vjj" })
   expect game.app.plan?.forecast() == by_key.app.forecast
@@ -672,9 +673,7 @@ test "the plan doesn't open on the result" {
 // Presses the key for the kept route's next tile, or stops at its end, and lets a tick go by.
 fn Game.follow_route(edit self) {
   route = @app.route() else panic("no route is kept")
-  way = Direction.all.first_where(each => route.tiles.get(1) == @app.chase.van.at.toward(each))
-  @press(if way is some(direction) { keys_for(direction).0 } else { " " })
-  @wait(1)
+  @drive(crew.order_along(route.tiles))
 }
 
 fn Game.clock(self) -> Text { game_time.format(@app.chase.now) }
@@ -843,11 +842,8 @@ test "a call's mark doesn't give away a change of wind that's still to come" (ma
 
   // The call is made at 2:55, and the two winds part at 3:00.
   var real = Chase.new(setting), other = Chase.new(altered)
-  for _ in 0..35 {
-    real.tick()
-    other.tick()
-  }
-
+  crew.run_until(edit real, 35)
+  crew.run_until(edit other, 35)
   expect picture_of(real.after_call(:climb)) == picture_of(other.after_call(:climb))
 }
 
