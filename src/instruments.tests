@@ -1,16 +1,14 @@
 import ./crew { run_until }
+import ./picture { Picture }
 import ./setting { Setting }
 import ./sketches
 import ./weather { Weather }
 import ./wind { Wind }
 
 fn panel(chase: Chase) -> List<Text> {
-  var session = ui.Session.new((21, 21))
-  frame = session.render((edit provider) => with ui.View = edit provider {
-    show(chase, chase.forecast())
-  })
-
-  frame.text().lines().map(line => "{line}")
+  Picture
+    .of_panel((edit provider) => with ui.View = edit provider { show(chase, chase.forecast()) })
+    .lines()
 }
 
 test "each height shows its own latest report, and its age" {

@@ -4,71 +4,48 @@ import ./balloon { Balloon }
 import ./crew { finished, landed }
 import ./forecast { Chance }
 import ./grid { Area }
+import ./picture { Picture, text_of, tiles_of }
 import ./setting { Setting }
 import ./sketches
 import ./weather { Weather }
 import ./wind { Wind }
-
-type Picture { rows: List<List<Char>> }
-
-fn Picture.of(draw: fn(edit Frame)) -> Picture {
-  var frame = Frame.new((width, grid.rows))
-  draw(edit frame)
-  var rows = frame.text().lines().map(line => line.char_list())
-  rows.grow_to(grid.rows, [])
-  for edit row in rows { row.grow_to(width, ' ') }
-  Picture { rows }
-}
-
-fn Picture.at(self, tile: Tile) -> Text {
-  "{@rows[tile.y][2 * tile.x]}{@rows[tile.y][2 * tile.x + 1]}"
-}
-
-// The area's rows, run together.
-fn Picture.over(self, area: Area) -> Text { area.tiles().map(tile => @at(tile)).join("") }
-
-fn Picture.tiles_with(self, marks: Str) -> Set<Tile> {
-  Set.of(
-    whole_map.tiles().filter(tile => marks.char_list().any(mark => @at(tile).contains("{mark}")))
-  )
-}
 
 test "a gate's arrow points at its lane" {
   (x, y, text) = each((5, 4, "▴#"), (6, 5, "#▸"), (5, 6, "▾#"), (4, 5, "◂#"))
   inside = Tile { x: 5, y: 5 }
   var country = Country.new()
   country.add_field(Field { ..sketches.plot(5, 5), gate: Gate { inside, lane: Tile { x, y } } })
-  expect Picture.of((edit frame) => draw_country(edit frame, country)).at(inside) == text
+  expect Picture.of_map((edit frame) => draw_country(edit frame, country)).at(inside) == text
 }
 
 test "a road is drawn leading just where it leads, and every gate is shown" (map_number: u32) {
   country = Setting.new(map_number).country
-  picture = Picture.of((edit frame) => draw_country(edit frame, country))
+  drawn = Picture.of_map((edit frame) => draw_country(edit frame, country))
   for (direction, marks) in [
     (Direction.north, "╋┣┻┗┫┃┛╹╏"),
     (:east, "━╍"),
     (:south, "╋┣┫┃┳┏┓╻╏"),
     (:west, "╋┻┫┛┳┓╸╍"),
   ] {
-    var drawn = picture.tiles_with(marks)
+    var marked = drawn.tiles_with(marks)
     if direction is :west {
-      drawn.extend(whole_map.tiles().filter(tile => picture.at(tile) == "━━"))
+      marked.extend(whole_map.tiles().filter(tile => drawn.at(tile) == "━━"))
     }
 
     leading = whole_map.tiles()
       .filter(tile => country.is_road(tile) and country.is_road(tile.toward(direction)))
-    expect drawn == Set.of(leading)
+    expect marked == Set.of(leading)
   }
 
   fords = whole_map.tiles().filter(tile => country.ground(tile) is :ford)
-  expect picture.tiles_with("╍╏") == Set.of(fords)
-  expect picture.tiles_with("#") == Set.of(country.fields.filter_map(field => field.gate?.inside))
+  expect drawn.tiles_with("╍╏") == Set.of(fords)
+  expect drawn.tiles_with("#") == Set.of(country.fields.filter_map(field => field.gate?.inside))
 }
 
 test "a ford is drawn along its lane" {
   (sketch, text) = each(("...\n+=+", "╍╍"), (".+.\n.=.\n.+.", "╏~"))
   expect Picture
-      .of((edit frame) => draw_country(edit frame, sketches.roads(sketch)))
+      .of_map((edit frame) => draw_country(edit frame, sketches.roads(sketch)))
       .at(Tile { x: 1, y: 1 })
     == text
 }
@@ -78,7 +55,7 @@ test "each kind of field looks as the legend says" {
     each((Cover.grass, "  "), (:crops, "≡≡"), (:sheep, "m "), (:wood, "♣♠"), (:marsh, "\" "))
   var country = Country.new()
   country.add_field(Field { ..sketches.plot(5, 5), cover, gate: none })
-  expect Picture.of((edit frame) => draw_country(edit frame, country)).at(Tile { x: 5, y: 5 })
+  expect Picture.of_map((edit frame) => draw_country(edit frame, country)).at(Tile { x: 5, y: 5 })
     == text
 }
 
@@ -94,29 +71,29 @@ test "a likelier field is shaded darker, and shows its chance without hiding its
   field = Field { ..sketches.plot(5, 5), area: Area { left: 5, top: 5, width: 2, height: 2 } }
   var country = Country.new()
   country.add_field(field)
-  picture = Picture.of((edit frame) => {
+  drawn = Picture.of_map((edit frame) => {
     draw_country(edit frame, country)
     draw_shading(edit frame, field, percent)
     draw_chance(edit frame, field, percent, balloon: Point { x: 0, y: 0 })
   })
 
-  expect picture.over(field.area) == text
+  expect drawn.over(field.area) == text
 }
 
 test "just the forecast's fields are shaded, each with its own chance" (map_number: u32) {
   chase = Chase.new(Setting.new(map_number))
   expected = chase.forecast() else panic("the reports at launch are right")
-  picture = Picture.of((edit frame) => draw_chase(edit frame, chase, expected))
+  drawn = Picture.of_map((edit frame) => draw_chase(edit frame, chase, expected))
   var shaded = Set<Tile>()
   for Chance { field, percent } in expected.chances {
     area = chase.country.fields[field].area
-    shaded.extend(area.tiles().filter(tile => not picture.at(tile).contains("#")))
-    expect picture.over(area).contains("{percent}%") == (percent >= 15)
+    shaded.extend(area.tiles().filter(tile => not drawn.at(tile).contains("#")))
+    expect drawn.over(area).contains("{percent}%") == (percent >= 15)
   }
 
-  expect picture.tiles_with("░▒▓%0123456789") == shaded
+  expect drawn.tiles_with("░▒▓%0123456789") == shaded
   course = Set.of(expected.track.map(point => point.tile()))
-  dotted = picture.tiles_with("∙")
+  dotted = drawn.tiles_with("∙")
   expect dotted.size > 0 and course.has_all(dotted)
 }
 
@@ -164,13 +141,13 @@ test "wherever the balloon is, a chance is whole, or she's on it and just its sh
 
   for place in places {
     chase = Chase.new(with_balloon_at(setting, place))
-    picture = Picture.of((edit frame) => if is_planning {
+    drawn = Picture.of_map((edit frame) => if is_planning {
       draw_plan(edit frame, chase, plan)
     } else {
       draw_chase(edit frame, chase, plan.forecast())
     })
 
-    seen.push(picture.over(area))
+    seen.push(drawn.over(area))
   }
 
   expect seen[0].contains("{row.percent}%") == (row.percent >= 15)
@@ -188,16 +165,15 @@ test "the plan letters each listed field, and hides no gate or chance" (
   chase = crew.chase_at(map_number, now)
   var plan = Plan.new(chase)
   for _ in 0..choice % 3 { plan.move_choice(1) }
-  picture = Picture.of((edit frame) => draw_plan(edit frame, chase, plan))
-  expect picture.tiles_with("ABCDEFG").size == plan.rows().size
+  drawn = Picture.of_map((edit frame) => draw_plan(edit frame, chase, plan))
+  expect drawn.tiles_with("ABCDEFG").size == plan.rows().size
   for position, row in plan.rows() {
-    expect picture.over(chase.country.fields[row.field].area)
-      .contains("ABCDEF"[position..=position])
+    expect drawn.over(chase.country.fields[row.field].area).contains("ABCDEF"[position..=position])
   }
 
   chosen = plan.choice.made_in(chase)
-  plain = Picture.of((edit frame) => draw_chase(edit frame, chosen, plan.forecast()))
-  for tile in plain.tiles_with("#%0123456789") { expect picture.at(tile) == plain.at(tile) }
+  plain = Picture.of_map((edit frame) => draw_chase(edit frame, chosen, plan.forecast()))
+  for tile in plain.tiles_with("#%0123456789") { expect drawn.at(tile) == plain.at(tile) }
 }
 
 test "a call's mark takes one character, and leaves the way that a road leads" {
@@ -212,12 +188,12 @@ test "a call's mark takes one character, and leaves the way that a road leads" {
   )
   country = sketches.roads(sketch)
   mark = CallMark { tile: Tile { x: 1, y: 1 }, request: :descend, may_be_too_late: false }
-  picture = Picture.of((edit frame) => {
+  drawn = Picture.of_map((edit frame) => {
     draw_country(edit frame, country)
     draw_call_mark(edit frame, country, mark, none)
   })
 
-  expect picture.at(mark.tile) == text
+  expect drawn.at(mark.tile) == text
 }
 
 // The chase just after a climb is called, in a wind that puts its mark on this tile.
@@ -234,14 +210,15 @@ test "on any tile, a call's mark shows unless a chance or the balloon covers it,
   uncalled = Chase.new(setting)
   plan = Plan.new(uncalled)
   (expected, route) = (plan.forecast(), plan.trip())
-  plain = Picture.of((edit frame) => draw_chase(edit frame, uncalled, expected, route))
+  plain = Picture.of_map((edit frame) => draw_chase(edit frame, uncalled, expected, route))
   for tile in whole_map.tiles() {
     chase = with_mark_on(setting, tile)
     var marked = copy plain
-    if plain.at(tile) == "#▸" { marked.rows[tile.y][2 * tile.x] = '▸' }
-    edit place = marked.rows[tile.y][2 * tile.x + 1]
+    if plain.at(tile) == "#▸" { marked.rows[tile.y][2 * tile.x].mark = '▸' }
+    edit place = marked.rows[tile.y][2 * tile.x + 1].mark
     if not "%0123456789()".contains("{place}") { place = '↑' }
-    expect Picture.of((edit frame) => draw_chase(edit frame, chase, expected, route)) == marked
+    expect Picture.of_map((edit frame) => draw_chase(edit frame, chase, expected, route)).lines()
+      == marked.lines()
   }
 }
 
@@ -250,22 +227,14 @@ test "a call's mark shows from under a chance that's left out" {
   expected = Chase.new(setting).forecast() else panic("the reports at launch are right")
   area = setting.country.fields[expected.chances[0].field].area
   marked = with_mark_on(setting, Tile { x: area.left, y: area.top })
-  picture = Picture.of((edit frame) => draw_chase(edit frame, marked, expected))
-  expect picture.over(area).starts_with("37%▒")
+  drawn = Picture.of_map((edit frame) => draw_chase(edit frame, marked, expected))
+  expect drawn.over(area).starts_with("37%▒")
   beside = with_balloon_at(setting, Tile { x: area.left + 1, y: area.top }.middle())
   near = with_mark_on(beside, Tile { x: area.left, y: area.top })
   expect Picture
-    .of((edit frame) => draw_chase(edit frame, near, expected))
+    .of_map((edit frame) => draw_chase(edit frame, near, expected))
     .over(area)
     .starts_with("▒↑()")
-}
-
-// A tile's two characters, each with its style.
-fn cells_at(tile: Tile, draw: fn(edit Frame)) -> List<(Char, Style)> {
-  var frame = Frame.new((width, grid.rows))
-  draw(edit frame)
-  cells = frame.runs()[tile.y].flat_map(run => run.text.char_list().map(mark => (mark, run.style)))
-  copy cells[2 * tile.x..2 * tile.x + 2]
 }
 
 test "a call's mark is beside the way that the van or a gate points, which keeps its colors" (
@@ -287,17 +256,21 @@ test "a call's mark is beside the way that the van or a gate points, which keeps
           marked.steer(direction)
         }
 
-        [before, after] = [plain, marked].map(chase => cells_at(tile, (edit frame) => {
-          if is_planning {
-            draw_plan(edit frame, chase, plan)
-          } else {
-            draw_chase(edit frame, chase, plan.forecast())
-          }
-        })) else panic("there are two")
+        [before, after] = [plain, marked].map(
+          chase => copy Picture
+            .of_map((edit frame) => {
+              if is_planning {
+                draw_plan(edit frame, chase, plan)
+              } else {
+                draw_chase(edit frame, chase, plan.forecast())
+              }
+            })
+            .cells_at(tile)
+        ) else panic("there are two")
 
-        if before.any(cell => cell.0 is '(' | ')') { continue }
-        pointer = before.last_where(cell => cell.0 is not '#' | ']') else panic("it has one")
-        expect after[0] == pointer and after[1].0 == '↑'
+        if before.any(cell => cell.mark is '(' | ')') { continue }
+        pointer = before.last_where(cell => cell.mark is not '#' | ']') else panic("it has one")
+        expect after[0] == pointer and after[1].mark == '↑'
       }
     }
   }
@@ -306,14 +279,14 @@ test "a call's mark is beside the way that the van or a gate points, which keeps
 test "the van points the way that it will go" {
   (direction, text) = each((Direction.north, "▲▲"), (:east, "[►"), (:south, "▼▼"), (:west, "◄]"))
   var van = Van.new(Tile { x: 1, y: 1 }, direction.opposite())
-  expect Picture.of((edit frame) => draw_van(edit frame, van)).at(van.at) == "[]"
+  expect Picture.of_map((edit frame) => draw_van(edit frame, van)).at(van.at) == "[]"
   van.steer(sketches.roads(".+.\n+++\n.+."), direction)
-  expect Picture.of((edit frame) => draw_van(edit frame, van)).at(van.at) == text
+  expect Picture.of_map((edit frame) => draw_van(edit frame, van)).at(van.at) == text
 }
 
 test "the balloon is drawn where she is, even in a corner" {
   tile = each(Tile { x: 0, y: 0 }, Tile { x: 7, y: 3 }, Tile { x: 28, y: 20 })
-  expect Picture.of((edit frame) => draw_balloon(edit frame, tile.middle())).at(tile) == "()"
+  expect Picture.of_map((edit frame) => draw_balloon(edit frame, tile.middle())).at(tile) == "()"
 }
 
 test "her field is marked, and the result has both tracks from end to end" (map_number: u32) {
@@ -327,19 +300,19 @@ test "her field is marked, and the result has both tracks from end to end" (map_
   }
 
   field = Set.of(chase.country.fields[chase.balloon.choice.field].area.tiles())
-  during = Picture.of((edit frame) => draw_chase(edit frame, chase, none))
+  during = Picture.of_map((edit frame) => draw_chase(edit frame, chase, none))
   expect field.has_all(during.tiles_with("╳")) and during.tiles_with("╳#()").has_all(field)
   expect flown.has_all(during.tiles_with("•")) and during.tiles_with("•").size > 0
 
   // Nothing but the van and the balloon hides a road, or her gate.
-  var bare = Picture.of((edit frame) => draw_country(edit frame, chase.country))
+  var bare = Picture.of_map((edit frame) => draw_country(edit frame, chase.country))
   gate = chase.meeting_gate() else panic("she's down")
   for tile in whole_map.tiles().filter(each => chase.country.is_road(each) or each == gate.inside) {
     expect during.at(tile) == bare.at(tile) or during.tiles_with("()[").has(tile)
   }
 
   // The start, the balloon and the van are drawn over the tracks.
-  result = Picture.of((edit frame) => draw_result(edit frame, chase))
+  result = Picture.of_map((edit frame) => draw_result(edit frame, chase))
   covered = result.tiles_with("G()[")
   expect result.at(start) == "GO" and result.at(chase.van.at) == "[]"
   expect result.tiles_with("●").union(covered) == flown.union(covered)
@@ -347,7 +320,9 @@ test "her field is marked, and the result has both tracks from end to end" (map_
   expect lines.union(covered) == driven.union(covered)
 }
 
-fn result_of(chase: Chase) -> Picture { Picture.of((edit frame) => draw_result(edit frame, chase)) }
+fn result_of(chase: Chase) -> Picture {
+  Picture.of_map((edit frame) => draw_result(edit frame, chase))
+}
 
 test "the result marks where a call took effect" {
   result = result_of(finished(Setting.new(4), [(0, :descend)]))
@@ -393,14 +368,13 @@ test "each change of height is marked where it happened, and nothing else is" (
 
 test "the van's track joins the tiles that it drove between, and no others" {
   drive = [(0, 0), (1, 0), (1, 1), (1, 0), (2, 0), (2, 1)].map(((x, y)) => Tile { x, y })
-  picture = Picture.of((edit frame) => draw_drive(edit frame, drive))
-  expect picture.over(Area { left: 0, top: 0, width: 3, height: 2 }) == "╺━┳━┓ " + "  ╹ ╹ "
+  drawn = Picture.of_map((edit frame) => draw_drive(edit frame, drive))
+  expect drawn.over(Area { left: 0, top: 0, width: 3, height: 2 }) == "╺━┳━┓ " + "  ╹ ╹ "
 }
 
 test "the legend names each mark" {
-  var session = ui.Session.new((21, 6))
-  frame = session.render((edit provider) => with ui.View = edit provider { show_legend() })
-  expect frame.text().trim_end().lines() == [
+  legend = Picture.of_panel((edit provider) => with ui.View = edit provider { show_legend() })
+  expect legend.text().lines() == [
     "() balloon  [] van",
     "▒▒ forecast ∙∙ course",
     "   clear    #▸ gate",
@@ -410,35 +384,17 @@ test "the legend names each mark" {
   ]
 }
 
-// The runs that a terminal with these colors ends up showing, row by row.
-fn as_shown(support: colors.ColorSupport, draw: fn(edit Frame)) -> List<List<Run>> {
-  var frame = Frame.new((width, grid.rows)), terminal = tui.Pane.new(width + 1, grid.rows + 1, 0)
-  draw(edit frame)
-  for row in frame.runs() { _ = terminal.push(tui.format_runs(row, support) + "\r\n") }
-  terminal.frame(0).runs()
-}
-
-// The tiles that stand out from the rest when there are no colors.
-fn lit_tiles(chase: Chase, route: Trip? = none) -> Set<Tile> {
-  var lit = Set<Tile>()
-  for y, row in as_shown(:no_color, (edit frame) => draw_chase(edit frame, chase, none, route)) {
-    var column = 0
-    for run in row {
-      for _ in run.text.chars {
-        if run.style != Style {} { lit.add(Tile { x: column / tile_width, y }) }
-        column += 1
-      }
-    }
-  }
-
-  lit
+// The tiles that have any style at all when there are no colors.
+fn standing_out(chase: Chase, route: Trip? = none) -> Set<Tile> {
+  drawn = Picture.of_map((edit frame) => draw_chase(edit frame, chase, none, route))
+  tiles_of(drawn.on_terminal(:no_color).places_where(cell => cell.style != Style {}))
 }
 
 test "without colors, her gate can be found though the balloon is on top of it" {
   chase = landed(Setting.new(343))
   gate = chase.meeting_gate() else panic("she's down")
-  expect Picture.of((edit frame) => draw_chase(edit frame, chase, none)).at(gate.inside) == "()"
-  expect lit_tiles(chase) == Set.of([gate.lane])
+  expect Picture.of_map((edit frame) => draw_chase(edit frame, chase, none)).at(gate.inside) == "()"
+  expect standing_out(chase) == Set.of([gate.lane])
 }
 
 test "without colors, just the lane outside her gate stands out, wherever that gate is" {
@@ -452,7 +408,7 @@ test "without colors, just the lane outside her gate stands out, wherever that g
       start = Point { ..area.middle(), x: 0 }
       setting.balloon = Balloon.aloft(setting.country.fields, start, setting.balloon.choice.wind)
         else panic("no field")
-      expect lit_tiles(landed(setting)) == Set.of([lane])
+      expect standing_out(landed(setting)) == Set.of([lane])
     }
   }
 }
@@ -461,9 +417,10 @@ test "without colors, just the route stands out, and it hides no road" (map_numb
   chase = Chase.new(Setting.new(map_number))
   gates = chase.country.fields.filter_map(field => field.gate)
   trip = Trip.quickest(chase.country, chase.van, chase.now, gates[pick % gates.size].lane)
-  picture = Picture.of((edit frame) => draw_chase(edit frame, chase, none, trip))
-  expect picture == Picture.of((edit frame) => draw_chase(edit frame, chase, none))
-  expect lit_tiles(chase, trip) == Set.of(trip.tiles[1..])
+  drawn = Picture.of_map((edit frame) => draw_chase(edit frame, chase, none, trip))
+  expect drawn.lines()
+    == Picture.of_map((edit frame) => draw_chase(edit frame, chase, none)).lines()
+  expect standing_out(chase, trip) == Set.of(trip.tiles[1..])
 
   // It never runs beside itself, so there's only one way to follow it.
   for tile in trip.tiles {
@@ -478,26 +435,22 @@ test "without colors, the route has no gap wherever the balloon is over it" {
     Balloon.aloft(setting.country.fields, start, setting.balloon.choice.wind) else panic("no field")
   chase = Chase.new(setting)
   trip = Trip.quickest(chase.country, chase.van, chase.now, Tile { x: 5, y: 0 })
-  expect lit_tiles(chase, trip) == Set.of(trip.tiles[1..])
+  expect standing_out(chase, trip) == Set.of(trip.tiles[1..])
 }
 
 // The characters that can't be seen on such a terminal, since they're the color of what's behind.
 fn invisible_marks(support: colors.ColorSupport, draw: fn(edit Frame)) -> Set<Char> {
-  var marks = Set<Char>()
-  for row in as_shown(support, draw) {
-    for run in row.filter(each => each.style.color == each.style.background) {
-      marks.extend(run.text.char_list().filter(mark => mark != ' '))
-    }
-  }
-
-  marks
+  cells = Picture.of_map(draw).on_terminal(support).rows.flat_map(row => row)
+  unseen = cells.filter(cell => cell.mark != ' ' and cell.style.color == cell.style.background)
+  Set.of(unseen.map(cell => cell.mark))
 }
 
 test "a call's mark on the route is lit with it, and can be seen with any colors" {
   chase = with_mark_on(sketches.along_one_lane(8), Tile { x: 3, y: 0 })
   trip = Trip.quickest(chase.country, chase.van, chase.now, Tile { x: 5, y: 0 })
-  row = as_shown(:no_color, (edit frame) => draw_chase(edit frame, chase, none, trip))[0]
-  expect row.filter(run => run.style.reverse).map(run => run.text).join("") == "━━━━━↑━━━━"
+  drawn = Picture.of_map((edit frame) => draw_chase(edit frame, chase, none, trip))
+  row = drawn.on_terminal(:no_color).rows[0]
+  expect text_of(row.filter(cell => cell.style.reverse)) == "━━━━━↑━━━━"
   support = each(colors.ColorSupport.ansi16, :ansi256)
   expect invisible_marks(support, (edit frame) => draw_chase(edit frame, chase, none, trip))
     == Set()
@@ -507,20 +460,10 @@ test "without colors, the plan's mark shows on the lit route, and the lane still
   chase = Chase.new(Setting.new(12))
   var plan = Plan.new(chase)
   plan.move_choice(1)
-  var lit = Map<Tile, Text>()
-  for y, row in as_shown(:no_color, (edit frame) => draw_plan(edit frame, chase, plan)) {
-    var column = 0
-    for run in row {
-      for mark in run.text.chars {
-        tile = Tile { x: column / tile_width, y }
-        if run.style.reverse { lit.get_or_insert(tile, "").push_char(mark) }
-        column += 1
-      }
-    }
-  }
-
+  shown = Picture.of_map((edit frame) => draw_plan(edit frame, chase, plan)).on_terminal(:no_color)
   trip = plan.trip() else panic("she has a forecast")
-  expect lit.get(Tile { x: 23, y: 15 }) == "┃↑" and Set.of(lit.keys()) == Set.of(trip.tiles[1..])
+  expect text_of(shown.cells_at(Tile { x: 23, y: 15 }).filter(cell => cell.style.reverse)) == "┃↑"
+  expect shown.lit_tiles() == Set.of(trip.tiles[1..])
 }
 
 test "the plan marks a call that has no forecast" {
@@ -529,9 +472,9 @@ test "the plan marks a call that has no forecast" {
   chase = Chase.new(setting)
   var plan = Plan.new(chase)
   plan.move_choice(1)
-  picture = Picture.of((edit frame) => draw_plan(edit frame, chase, plan))
+  drawn = Picture.of_map((edit frame) => draw_plan(edit frame, chase, plan))
   expect plan.outcome(:climb) is :no_forecast
-  expect picture.tiles_with("↑") == Set.of([Tile { x: 0, y: 3 }])
+  expect drawn.tiles_with("↑") == Set.of([Tile { x: 0, y: 3 }])
 }
 
 test "with 16 colors, a hedge doesn't look like clear grass" {

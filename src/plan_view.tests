@@ -1,15 +1,15 @@
 import ./crew
 import ./grid { Tile }
+import ./picture { Picture }
 import ./setting { Setting }
 import ./sketches
 import ./weather { Weather }
 import ./wind { Wind }
 
 fn panel(chase: Chase) -> Text {
-  var session = ui.Session.new((21, 21))
-  frame =
-    session.render((edit provider) => with ui.View = edit provider { show(chase, Plan.new(chase)) })
-  frame.text().trim_end()
+  Picture
+    .of_panel((edit provider) => with ui.View = edit provider { show(chase, Plan.new(chase)) })
+    .text()
 }
 
 test "it says when the van is at a gate already" {

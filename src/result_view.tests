@@ -1,3 +1,4 @@
+import ./picture { Picture }
 import ./sketches
 
 test "four tiles make a kilometer, and doubling back counts" {
@@ -22,9 +23,8 @@ test "the result gives the figures for both journeys" {
     chase.tick()
   }
 
-  var session = ui.Session.new((21, 21))
-  frame = session.render((edit provider) => with ui.View = edit provider { show(chase) })
-  expect frame.text().trim_end() == """
+  panel = Picture.of_panel((edit provider) => with ui.View = edit provider { show(chase) })
+  expect panel.text() == """
     SHE WAITED       2:40
     SCORE        78 / 100
     ★ ★ ★ ☆ ☆

@@ -4,6 +4,7 @@ import ./balloon { Balloon, fuel_time }
 import ./chase { Chase }
 import ./crew { Order }
 import ./grid { Area, Tile }
+import ./picture { Picture, map_width }
 import ./radio { Request }
 import ./score
 import ./setting { Setting }
@@ -16,24 +17,30 @@ fn Game.new(map_number: u32) -> Game { Game.of(App.new(map_number)) }
 
 fn Game.of(take app: App) -> Game {
   var game = Game { app, session: ui.Session.new((80, 24)) }
-  _ = game.screen()
+  _ = game.render()
   game
 }
 
-fn Game.screen(edit self) -> Text {
-  frame = @session.render((edit provider) => with ui.View = edit provider { show(edit @app) })
-  frame.text()
+fn Game.render(edit self) -> tui.Frame {
+  @session.render((edit provider) => with ui.View = edit provider { show(edit @app) })
 }
+
+fn Game.screen(edit self) -> Text { @render().text() }
+
+// The screen, colors and all.
+fn Game.picture(edit self) -> Picture { Picture.of(@render()) }
+
+fn Game.map(edit self) -> Picture { @picture().crop(0, 1, map_width, grid.rows) }
 
 fn Game.press(edit self, keys: Str) {
   @session.send_keys(keys)
-  _ = @screen()
+  _ = @render()
 }
 
 fn Game.wait(edit self, beats: Int) {
   for _ in 0..beats {
     @session.advance(beat)
-    _ = @screen()
+    _ = @render()
   }
 }
 
@@ -196,7 +203,7 @@ test "fast-forward runs five times as fast" {
   game.press("f ")
   for _ in 0..10 {
     game.session.advance(beat / 5)
-    _ = game.screen()
+    _ = game.render()
   }
 
   expect game.app.chase.now == 10
@@ -218,11 +225,11 @@ test "a window that's too small holds the clock, and a large one is fine" {
   var game = Game.new(7)
   game.press(" ")
   game.session.resize(each((79, 24), (80, 23), (1, 1), (0, 0)))
-  _ = game.screen()
+  _ = game.render()
   game.wait(5)
   expect game.app.chase.now == 0
   game.session.resize((201, 61))
-  _ = game.screen()
+  _ = game.render()
   game.wait(5)
   expect game.app.chase.now == 5 and game.screen().contains("q quit")
 }
@@ -231,7 +238,7 @@ test "q quits from the game, the help, the plan and a window that's too small" {
   var game = Game.new(7)
   game.press(each("", "?", "v", "v?"))
   game.session.resize(each((80, 24), (40, 10)))
-  _ = game.screen()
+  _ = game.render()
   expect not game.session.has_quit()
   game.press("q")
   expect game.session.has_quit()
@@ -257,22 +264,9 @@ test "she speaks of a change in the wind when she reports it, and not before" {
   expect game.screen().contains("The wind's shifting.")
 }
 
-// All that's drawn from a chase, colors and all.
-fn picture_of(chase: Chase) -> List<List<Run>> {
-  var session = ui.Session.new((80, 24))
-  frame = session.render((edit provider) => with ui.View = edit provider {
-    ui.row(height: :fixed(grid.rows), () => {
-      ui.canvas(
-        width: :fixed(map_view.width),
-        (edit canvas) => map_view.draw_chase(edit canvas, chase, chase.forecast()),
-      )
-      instruments.show(chase, chase.forecast())
-    })
-
-    ui.label(chatter.latest(chase))
-  })
-
-  frame.runs()
+fn picture_of(chase: Chase) -> Picture {
+  var game = Game.of(app_with(chase))
+  game.picture()
 }
 
 test "the screen doesn't give away the field that she has in view" (map_number: u32) {
@@ -402,21 +396,19 @@ test "a call stays spent if its new wind is what stops her" {
 fn Game.expect_clean_help(edit self, size: (Int, Int)) {
   @session.resize(size)
   @press("?")
-  frame = @session.render((edit provider) => with ui.View = edit provider { show(edit @app) })
-  screen = frame.text()
-  lines = screen.lines()
+  shown = @picture()
+  lines = shown.lines()
   top = lines.find_where(line => line.contains("╭")) else panic("the help has no top")
   bottom = lines.find_where(line => line.contains("╰")) else panic("the help has no bottom")
-  expect lines[top + 1].contains("Your pilot is low on fuel") and not screen.contains("…")
+  expect lines[top + 1].contains("Your pilot is low on fuel") and not shown.text().contains("…")
   expect lines[bottom - 1].contains("Press Enter to see the map")
 
-  runs = frame.runs()
   for row in top..=bottom {
     marks = lines[row].trim().char_list()
     expect ["╭╮", "││", "╰╯"].has("{marks[0]}{marks[marks.size - 1]}")
 
     // Grass has no mark, only a color.
-    expect runs[row].all(run => run.style.background is :usual and not run.style.reverse)
+    expect shown.rows[row].all(cell => cell.style.background is :usual and not cell.style.reverse)
   }
 }
 
@@ -468,26 +460,19 @@ const left = "\x1b[D"
 
 fn Game.escape(edit self) {
   @session.send_event(:key(:escape, :plain))
-  _ = @screen()
-}
-
-// The screen, colors and all.
-fn Game.runs(edit self) -> List<List<Run>> {
-  @session.render((edit provider) => with ui.View = edit provider { show(edit @app) }).runs()
+  _ = @render()
 }
 
 // The panel's lines, without the spaces that line them up.
 fn Game.panel(edit self) -> List<Text> {
-  @screen().lines()[1..=grid.rows].map(line => {
-    marks = line.char_list()
-    marks[min(map_view.width, marks.size)..].map(mark => "{mark}").join("").words().list().join(" ")
-  })
+  lines = @picture().crop(map_width, 1, 80 - map_width, grid.rows).lines()
+  lines.map(line => line.words().list().join(" "))
 }
 
 test "the plan rates each choice and lists its fields, and Escape leaves all as it was" {
   var game = Game.new(12)
   game.expect_shown(["Lands in 18-23 min"])
-  before = game.runs()
+  before = game.picture()
   game.press("v")
   expect game.panel()[..13] == [
     "PLAN rating",
@@ -516,29 +501,12 @@ test "the plan rates each choice and lists its fields, and Escape leaves all as 
   game.press("cnr")
   game.escape()
   game.wait(3)
-  expect game.runs() == before and game.app == App.new(12)
-}
-
-// The tiles of the map that are in reverse video.
-fn Game.lit_tiles(edit self) -> Set<Tile> {
-  var lit = Set<Tile>()
-  for y, row in @runs()[1..=grid.rows] {
-    var column = 0
-    for run in row {
-      for _ in run.text.chars {
-        tile = Tile { x: column / map_view.tile_width, y }
-        if run.style.reverse and tile.is_on_map() { lit.add(tile) }
-        column += 1
-      }
-    }
-  }
-
-  lit
+  expect game.picture() == before and game.app == App.new(12)
 }
 
 // The lit tiles, followed from the van as a player would. It doesn't include the van's own tile.
 fn Game.lit_route(edit self) -> List<Tile> {
-  lit = @lit_tiles()
+  lit = @map().lit_tiles()
   var route = List<Tile>(), at = @app.chase.van.at
   while at.neighbors().first_where(tile => lit.has(tile) and not route.has(tile)) is some(next) {
     route.push(next)
@@ -660,7 +628,7 @@ test "once she has picked a field, the plan lists only that" {
   game.expect_shown([" 13:10"])
 
   // Only her gate is lit.
-  expect game.lit_tiles().size == 1 and not game.screen().contains("Van there")
+  expect game.map().lit_tiles().size == 1 and not game.screen().contains("Van there")
 }
 
 test "the plan doesn't open on the result" {
@@ -709,7 +677,7 @@ test "the kept route's time holds as it's followed, and it leads to her gate onc
 
   game.expect_shown(["Landed at       20:35", "Arrived at      21:05", " 96 / 100"])
   screen = game.screen()
-  expect screen.count("↓") == 1 and screen.lines()[1 + 6].char_list()[2 * 25 + 1] == '↓'
+  expect screen.count("↓") == 1 and game.map().places_with("↓") == [(2 * 25 + 1, 6)]
   expect game.lit_route() == [] and not screen.contains("Van there")
   game.press(each("r", "n"))
   expect game.lit_route() == [] and not game.screen().contains("Van there")
@@ -760,21 +728,10 @@ test "the panel gives no time while the van is at the kept gate, and the van doe
   game.expect_shown(["Van there by"])
 }
 
-// Each of these characters that's on the map, with its column and its row.
-fn Game.places_of(edit self, wanted: Str) -> List<(Char, Int, Int)> {
-  var places = List<(Char, Int, Int)>()
-  for y, line in @screen().lines()[1..=grid.rows] {
-    for column, mark in line.char_list().first_items(map_view.width) {
-      if wanted.contains("{mark}") { places.push((mark, column, y)) }
-    }
-  }
-
-  places
-}
-
 // Each arrow on the map, with its tile.
 fn Game.marks(edit self) -> List<Text> {
-  @places_of("↑↓").map(((mark, column, y)) => "{mark} {column / map_view.tile_width}, {y}")
+  map = @map()
+  map.places_with("↑↓").map(((column, y)) => "{map.rows[y][column].mark} {column / 2}, {y}")
 }
 
 test "a call is marked on the map until it takes effect" {
@@ -849,7 +806,7 @@ test "a call's mark doesn't give away a change of wind that's still to come" (ma
 
 test "the plan marks the selected call, and only Enter keeps its mark" {
   var game = Game.new(4)
-  before = game.runs()
+  before = game.picture()
   game.press("v")
   expect game.marks() == []
   game.press(down)
@@ -857,7 +814,7 @@ test "the plan marks the selected call, and only Enter keeps its mark" {
   game.press(down)
   expect game.marks() == ["↓ 25, 6"]
   game.escape()
-  expect game.marks() == [] and game.runs() == before
+  expect game.marks() == [] and game.picture() == before
   game.press("v" + down + down + "\r")
   expect game.marks() == ["↓ 25, 6"] and game.panel().has("↓ To 300 m in 2:00")
 }
@@ -877,31 +834,19 @@ test "the plan's mark is the one that follows Enter, and there's never a second"
   if game.app.chase.has_met() { return }
   game.press("v" + down.repeat(steps_down % 3))
   planned = game.marks()
-  letters = game.places_of("ABCDEF").map(((_, column, y)) => (column, y))
+  letters = game.map().places_with("ABCDEF")
   game.press("\r")
   expect game.marks().size <= if game.app.chase.balloon.stage is :drifting { 1 } else { 0 }
 
   // A field's letter may cover it in the plan.
-  is_covered = game.places_of("↑↓").any(((_, column, y)) => letters.has((column, y)))
+  is_covered = game.map().places_with("↑↓").any(place => letters.has(place))
   expect planned == if is_covered { [] } else { game.marks() }
-}
-
-// What the map shows in this area, with its rows run together.
-fn Game.over(edit self, area: Area) -> Text {
-  var text = ""
-  for line in @screen().lines()[1 + area.top..1 + area.top + area.height] {
-    for mark in line.char_list()[2 * area.left..2 * (area.left + area.width)] {
-      text.push_char(mark)
-    }
-  }
-
-  text
 }
 
 // What the map shows in the field that has this tile.
 fn Game.field_at(edit self, x: Int, y: Int) -> Text {
   :field(index) = @app.chase.country.ground(Tile { x, y }) else panic("it's not a field")
-  @over(@app.chase.country.fields[index].area)
+  @map().over(@app.chase.country.fields[index].area)
 }
 
 test "the forecast's only field reads 95%, and the plan says 100% once she has picked another" {
@@ -922,7 +867,7 @@ test "the forecast's only field reads 95%, and the plan says 100% once she has p
 test "a chance is left out of the chase and the plan while the balloon would hide part of it" {
   var game = Game.new(23)
   game.wait_until("16:40")
-  expect game.over(Area { left: 16, top: 1, width: 4, height: 1 }) == "()70%▓▓▓"
+  expect game.map().over(Area { left: 16, top: 1, width: 4, height: 1 }) == "()70%▓▓▓"
   expect game.field_at(21, 0).contains("29%")
   game.wait_until("16:45")
   expect game.field_at(17, 0) == "▓▓▓▓#▸" + ")▓▓▓▓▓" + "▓▓▓▓▓▓"
@@ -935,7 +880,7 @@ test "a chance is left out of the chase and the plan while the balloon would hid
 test "a chance of 96% reads 95%, until the balloon would hide part of it" {
   var game = Game.new(35)
   game.wait_until("17:20")
-  expect game.over(Area { left: 16, top: 14, width: 3, height: 1 }) == "()95%▓"
+  expect game.map().over(Area { left: 16, top: 14, width: 3, height: 1 }) == "()95%▓"
   game.press("v")
   expect game.panel()[6].starts_with("►A 95% ") and game.panel()[7].starts_with("B 3% ")
   game.escape()
@@ -943,33 +888,29 @@ test "a chance of 96% reads 95%, until the balloon would hide part of it" {
   expect game.field_at(17, 13) == "▓▓#▸" + ")▓▓▓"
 }
 
-fn Game.tile(edit self, x: Int, y: Int) -> Text {
-  @over(Area { left: x, top: y, width: 1, height: 1 })
-}
-
 test "a call's mark shares the van's tile, whether it's parked or moving" {
   var game = Game.new(0)
   game.press("c")
-  expect game.tile(3, 5) == "[↑" and game.panel().has("↑ To 900 m in 2:00")
+  expect game.map().at(Tile { x: 3, y: 5 }) == "[↑" and game.panel().has("↑ To 900 m in 2:00")
   game.press(down)
   game.wait(2)
   game.press(up)
   game.wait(5)
-  expect game.clock() == "0:35" and game.tile(3, 5) == "▲↑"
+  expect game.clock() == "0:35" and game.map().at(Tile { x: 3, y: 5 }) == "▲↑"
 }
 
 test "in the plan, a call's mark shares a gate's tile with its pointer" {
   var game = Game.new(15)
   for (key, text) in [("v", "#▸"), (down, "▸↑"), (down, "▸↓")] {
     game.press(key)
-    expect game.tile(3, 10) == text
+    expect game.map().at(Tile { x: 3, y: 10 }) == text
   }
 
   game.escape()
-  expect game.tile(3, 10) == "#▸"
+  expect game.map().at(Tile { x: 3, y: 10 }) == "#▸"
   game = Game.new(7)
   game.press("v" + down)
-  expect game.tile(2, 2) == "▾↑"
+  expect game.map().at(Tile { x: 2, y: 2 }) == "▾↑"
 }
 
 const warning = "May be too late"
