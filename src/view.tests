@@ -1,55 +1,15 @@
-// A Session runs the view with no terminal.
 import ./app { app_with }
 import ./balloon { Balloon, fuel_time }
 import ./chase { Chase }
-import ./crew { Order }
+import ./crew
 import ./grid { Area, Tile }
-import ./picture { Picture, map_width }
+import ./picture { Picture }
+import ./player { Game, arrow_key, down, left, right, up }
 import ./radio { Request }
 import ./score
 import ./setting { Setting }
 import ./weather { launch_level }
 import ./wind { Wind }
-
-type Game { app: App, session: ui.Session }
-
-fn Game.new(map_number: u32) -> Game { Game.of(App.new(map_number)) }
-
-fn Game.of(take app: App) -> Game {
-  var game = Game { app, session: ui.Session.new((80, 24)) }
-  _ = game.render()
-  game
-}
-
-fn Game.render(edit self) -> tui.Frame {
-  @session.render((edit provider) => with ui.View = edit provider { show(edit @app) })
-}
-
-fn Game.screen(edit self) -> Text { @render().text() }
-
-// The screen, colors and all.
-fn Game.picture(edit self) -> Picture { Picture.of(@render()) }
-
-fn Game.map(edit self) -> Picture { @picture().crop(0, 1, map_width, grid.rows) }
-
-fn Game.press(edit self, keys: Str) {
-  @session.send_keys(keys)
-  _ = @render()
-}
-
-fn Game.wait(edit self, beats: Int) {
-  for _ in 0..beats {
-    @session.advance(beat)
-    _ = @render()
-  }
-}
-
-table keys_for(direction: Direction) -> (Str, Str) {
-  :north => ("\x1b[A", "k")
-  :south => ("\x1b[B", "j")
-  :east  => ("\x1b[C", "l")
-  :west  => ("\x1b[D", "h")
-}
 
 test "the screen shows the map and the keys" {
   var game = Game.new(7)
@@ -60,9 +20,9 @@ test "the screen shows the map and the keys" {
 test "an arrow or a letter drives the van, and Space stops it" {
   var game = Game.new(each(1, 2, 3))
   start = game.app.chase.van.at
-  direction = each(Direction.all)
+  (direction, letter) = each((Direction.north, "k"), (:east, "l"), (:south, "j"), (:west, "h"))
   is_open = game.app.chase.country.is_road(start.toward(direction))
-  game.press(each(keys_for(direction).0, keys_for(direction).1))
+  game.press(each(arrow_key(direction), letter))
   game.wait(1)
   game.press(" ")
   game.wait(8)
@@ -107,27 +67,6 @@ test "the forecast is shaded, and moves as soon as a call is made" {
   expect game.app.forecast != before and game.app.forecast == game.app.chase.forecast()
   game.wait(30)
   expect game.app.forecast == game.app.chase.forecast()
-}
-
-// Presses the key for the order, if there is one, and lets a tick go by.
-fn Game.drive(edit self, order: Order?) {
-  if order is some(given) {
-    @press(if given is :steer(way) { keys_for(way).0 } else { " " })
-  }
-
-  @wait(1)
-}
-
-// Drives to her gate by the keys, without setting off until `start`.
-fn Game.play(edit self, start: Int) {
-  @press(" ")
-  @wait(start)
-  var beats = start
-  while not @app.chase.has_met() {
-    beats += 1
-    expect beats < 2000
-    @drive(crew.order_toward(@app.chase, crew.likeliest_gate(@app.chase)))
-  }
 }
 
 test "the result shows both tracks, and scores her wait" {
@@ -297,27 +236,6 @@ test "the screen doesn't give away a wind that hasn't been reported" (map_number
   expect real.balloon.stage is not :drifting or picture_of(real) != picture_of(other)
 }
 
-// Leaves the van parked until the clock shows this time.
-fn Game.wait_until(edit self, clock: Str) {
-  @press(" ")
-  while game_time.format(@app.chase.now) != clock {
-    expect @app.is_clock_running() and @app.chase.now < 60 * game_time.ticks_per_minute
-    @wait(1)
-  }
-}
-
-fn Game.expect_shown(edit self, texts: [Str]) {
-  screen = @screen()
-  for text in texts { expect screen.contains(text) }
-}
-
-// Leaves the van parked until she's down, and then drives to her gate and reads the result.
-fn Game.expect_result(edit self, landed_at: Str, calls: Int) {
-  while @app.chase.balloon.stage is not :down(_) { @wait(1) }
-  @play(start: 0)
-  @expect_shown(["Landed at{landed_at.pad_start(12)}", "Radio calls         {calls}"])
-}
-
 test "a call is given back if she picks her field before it's due" {
   var game = Game.new(76)
   game.wait_until("11:00")
@@ -451,22 +369,6 @@ test "the countdown takes over from the fuel gauge" {
   game.wait_until("18:00")
   game.expect_shown(["LANDING in 3:00"])
   game.expect_result(landed_at: "21:00", calls: 0)
-}
-
-const up = "\x1b[A"
-const down = "\x1b[B"
-const right = "\x1b[C"
-const left = "\x1b[D"
-
-fn Game.escape(edit self) {
-  @session.send_event(:key(:escape, :plain))
-  _ = @render()
-}
-
-// The panel's lines, without the spaces that line them up.
-fn Game.panel(edit self) -> List<Text> {
-  lines = @picture().crop(map_width, 1, 80 - map_width, grid.rows).lines()
-  lines.map(line => line.words().list().join(" "))
 }
 
 test "the plan rates each choice and lists its fields, and Escape leaves all as it was" {
@@ -644,8 +546,6 @@ fn Game.follow_route(edit self) {
   @drive(crew.order_along(route.tiles))
 }
 
-fn Game.clock(self) -> Text { game_time.format(@app.chase.now) }
-
 test "Enter makes the call and keeps the route, whose time slips while the van is parked" {
   var game = Game.new(4)
   game.expect_shown(["Lands in 14-33 min"])
@@ -726,12 +626,6 @@ test "the panel gives no time while the van is at the kept gate, and the van doe
   expect not game.screen().contains("Van there") and game.panel()[4].starts_with("WIND")
   game.wait(6)
   game.expect_shown(["Van there by"])
-}
-
-// Each arrow on the map, with its tile.
-fn Game.marks(edit self) -> List<Text> {
-  map = @map()
-  map.places_with("↑↓").map(((column, y)) => "{map.rows[y][column].mark} {column / 2}, {y}")
 }
 
 test "a call is marked on the map until it takes effect" {
