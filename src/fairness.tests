@@ -1,6 +1,7 @@
 import ./chase { Chase }
 import ./crew
 import ./grid { Tile }
+import ./plan { Plan, ratings_in }
 import ./sketches
 
 test "every map can be played for full marks" (map_number: u32) {
@@ -27,4 +28,16 @@ test "the van starts at the gate of the field that she takes off from" (map_numb
   expect setting.country.fields.any(
     field => field.area.middle() == setting.balloon.at and field.gate?.lane == setting.van_start
   )
+}
+
+test "each number still deals the map that it always has" {
+  // Five seconds more in hand would deal another map for 308, and five seconds less for 450.
+  (map_number, x, y, ratings) = each(
+    (308, 26, 15, [26, 39, 54]),
+    (450, 22, 7, [89, 100, 92]),
+    (4294967295, 3, 5, [87, 80, 100]),
+  )
+  chase = crew.chase_at(u32(map_number), 0)
+  expect chase.van.at == Tile { x, y }
+    and ratings_in(Plan.new(chase)) == ratings.map(each => some(each))
 }

@@ -5,8 +5,8 @@ import ./sketches
 import ./weather { Weather }
 import ./wind { Wind }
 
-fn Plan.ratings(self) -> List<Int?> {
-  Choice.all.map(choice => if @outcome(choice) is :rated(found) { found.rating } else { none })
+pub fn ratings_in(plan: Plan) -> List<Int?> {
+  Choice.all.map(choice => if plan.outcome(choice) is :rated(found) { found.rating } else { none })
 }
 
 fn Plan.figures(self) -> List<Text> {
@@ -17,7 +17,7 @@ fn Plan.figures(self) -> List<Text> {
 
 test "it rates each choice, and lists the likeliest fields" {
   plan = Plan.new(chase_at(12, 0))
-  expect plan.ratings() == [17, 40, 26]
+  expect ratings_in(plan) == [17, 40, 26]
   expect plan.figures() == [
     "37% 35:05 19:55",
     "22% 29:05 18:00",
@@ -86,7 +86,7 @@ test "once she has picked, the only row is what really happens, and the rating i
   expect row.percent == 100 and row.trip.arrival == chase.now
   crew.run_until_down(edit chase)
   expect chase.balloon.stage == :down(row.touchdown) and chase.balloon.choice.field == row.field
-  expect plan.ratings() == [score.points(chase.wait()), none, none]
+  expect ratings_in(plan) == [score.points(chase.wait()), none, none]
 }
 
 test "the rating counts every tried flight, whether or not its field is listed" (
@@ -107,6 +107,6 @@ test "the rating counts every tried flight, whether or not its field is listed" 
   }
 
   plan = Plan.new(chase)
-  expect plan.ratings()[0] == total / expected.landings.size
+  expect ratings_in(plan)[0] == total / expected.landings.size
   expect plan.rows().size == min(expected.chances.size, 6)
 }

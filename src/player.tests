@@ -98,6 +98,12 @@ pub fn Game.drive(edit self, order: Order?) {
   @wait(1)
 }
 
+// Presses the key for the kept route's next tile, or stops at its end, and lets a tick go by.
+pub fn Game.follow_route(edit self) {
+  route = @app.route() else panic("no route is kept")
+  @drive(crew.order_along(route.tiles))
+}
+
 // Drives to her gate by the keys, without setting off until `start`.
 pub fn Game.play(edit self, start: Int) {
   @press(" ")

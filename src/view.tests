@@ -53,6 +53,22 @@ test "fast-forward runs five times as fast" {
   expect game.app.chase.now == 10
 }
 
+test "the title bar says what the clock is doing" {
+  var game = Game.new(12)
+  for (keys, status) in [
+    ("f", "Drive off when you're ready"),
+    (" ", "FAST"),
+    ("p", "PAUSED"),
+    ("v", "PLANNING"),
+    ("vp", "FAST"),
+    ("f", ""),
+  ] {
+    game.press(keys)
+    title = game.picture().lines()[0]
+    expect title.trim_prefix(" BALLOON CHASE CREW  map 12").trim_suffix("  0:00").trim() == status
+  }
+}
+
 test "a chase can be restarted, but not while its clock is running" {
   var game = Game.new(200_000)
   game.press("c")
@@ -76,6 +92,13 @@ test "a window that's too small holds the clock, and a large one is fine" {
   _ = game.render()
   game.wait(5)
   expect game.app.chase.now == 5 and game.screen().contains("q quit")
+}
+
+test "a window that's too small says only what the game needs" {
+  var game = Game.new(12)
+  game.session.resize((79, 24))
+  expect game.screen().words().list().join(" ")
+    == "This game needs 80 columns and 24 rows. Enlarge the window, or press q to quit."
 }
 
 test "q quits from the game, the help, the plan and a window that's too small" {

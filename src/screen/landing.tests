@@ -1,5 +1,6 @@
 // Her fuel, her landing and her wait.
 import /src/balloon { fuel_time }
+import /src/palette
 import /src/player { Game }
 
 test "her field is marked once she has picked it" {
@@ -8,6 +9,19 @@ test "her field is marked once she has picked it" {
   game.press(" ")
   game.wait(fuel_time)
   expect game.screen().contains("╳")
+}
+
+test "the fuel gauge turns to the color of a warning when it's down to two bars" {
+  (clock, line, color) = each(
+    ("14:20", "FUEL ███·······  3:40", palette.van),
+    ("14:25", "FUEL ██········  3:35", palette.warning),
+  )
+  var game = Game.new(12)
+  game.wait_until(clock)
+  shown = game.picture()
+  gauge = shown.places_with("█·")
+  expect shown.lines()[1].ends_with(line) and gauge.size == 10
+  for (column, y) in gauge { expect shown.rows[y][column].style.color == color }
 }
 
 test "the panel counts down to her touchdown, and then counts her wait" {

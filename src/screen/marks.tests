@@ -124,3 +124,12 @@ test "in the plan, a call's mark shares a gate's tile with its pointer" {
   game.press("v" + down)
   expect game.map().at(Tile { x: 2, y: 2 }) == "▾↑"
 }
+
+test "without colors, a mark on the van's tile is lit just if there's a route, and the van isn't" {
+  var game = Game.new(0)
+  (keys, has_route) = each(("v" + down + "\r", true), ("c", false))
+  game.press(keys)
+  cells = copy game.map().on_terminal(:no_color).cells_at(Tile { x: 3, y: 5 })
+  expect cells.map(cell => (cell.mark, cell.style.reverse)) == [('[', false), ('↑', has_route)]
+  expect game.clock() == "0:00" and game.panel().has("Van there by 23:35") == has_route
+}

@@ -1,5 +1,4 @@
 // The lit route, in the plan and once it's kept.
-import /src/crew
 import /src/grid { Tile }
 import /src/player { Game, down, right }
 
@@ -14,12 +13,6 @@ fn Game.lit_route(edit self) -> List<Tile> {
 
   expect route.size == lit.size
   route
-}
-
-// Presses the key for the kept route's next tile, or stops at its end, and lets a tick go by.
-fn Game.follow_route(edit self) {
-  route = @app.route() else panic("no route is kept")
-  @drive(crew.order_along(route.tiles))
 }
 
 test "the plan lights a route to the selected field's gate" {
