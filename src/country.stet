@@ -21,6 +21,9 @@ pub data Gate { inside: Tile, lane: Tile }
 
 pub data Field { area: Area, cover: Cover, gate: Gate? = none }
 
+// The gate of a field that she has picked, or that a forecast names.
+pub fn Field.landing_gate(self) -> Gate { @gate else panic("she only lands where there's a gate") }
+
 pub data Country { tiles: List<Ground>, fields: List<Field> } where tiles.size == columns * rows
 
 // A country that is all hedge, for its maker to clear.

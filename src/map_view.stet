@@ -166,7 +166,7 @@ fn shade(percent: Int) -> Look {
 }
 
 fn draw_shading(edit frame: Frame, field: Field, percent: Int) {
-  gate = field.gate else panic("she only lands where there's a gate")
+  gate = field.landing_gate()
   for tile in field.area.tiles() {
     if tile != gate.inside { paint(edit frame, tile, shade(percent)) }
   }
@@ -175,7 +175,7 @@ fn draw_shading(edit frame: Frame, field: Field, percent: Int) {
 // It's left out if the balloon would hide any of it, since the rest would read as another number.
 fn draw_chance(edit frame: Frame, field: Field, percent: Int, balloon: Point) {
   area = field.area
-  gate = field.gate else panic("she only lands where there's a gate")
+  gate = field.landing_gate()
   (text, column) = ("{percent}%", area.left * tile_width)
   row = if gate.inside.y == area.top { area.top + 1 } else { area.top }
   is_under_balloon =
@@ -255,7 +255,7 @@ pub fn draw_plan(edit frame: Frame, chase: Chase, plan: Plan) {
 // It goes at an end of the gate's row, which is clear of the chance and of her landing place.
 fn draw_letter(edit frame: Frame, field: Field, text: Str) {
   area = field.area
-  gate = field.gate else panic("she only lands where there's a gate")
+  gate = field.landing_gate()
   (first, last) = (area.left * tile_width, (area.left + area.width) * tile_width - 1)
   style = Style { color: palette.black, background: palette.white, bold: true }
   frame.put(if gate.inside.x == area.left { last } else { first }, gate.inside.y, text, style)

@@ -179,7 +179,7 @@ fn certainty(landing: Landing) -> Forecast {
 fn row_for(country: Country, van: Van, now: Ticks, chance: Chance, landings: [Landing]) -> Row {
   claim result.has_quickest_trip(country, van, now)
 
-  gate = country.fields[chance.field].gate else panic("she only lands where there's a gate")
+  gate = country.fields[chance.field].landing_gate()
   touchdowns = landings.filter(each => each.field == chance.field).map(each => each.touchdown)
   Row {
     field: chance.field,
