@@ -19,6 +19,8 @@ pub table Cover | is_clear: Bool {
 // A gate stands on a tile of its field, and opens onto the lane beside that tile.
 pub data Gate { inside: Tile, lane: Tile }
 
+pub fn Gate.facing(self) -> Direction { @inside.direction_to(@lane) }
+
 pub data Field { area: Area, cover: Cover, gate: Gate? = none }
 
 // The gate of a field that she has picked, or that a forecast names.

@@ -18,7 +18,7 @@ pub fn likeliest_gate(chase: Chase) -> Tile? {
 // The order that keeps the van to a route that begins on its own tile.
 pub fn order_along(route: [Tile]) -> Order {
   next = route.get(1) else return :brake
-  :steer(Direction.all.filter(direction => route[0].toward(direction) == next)[0])
+  :steer(route[0].direction_to(next))
 }
 
 // The order for the quickest way to the goal, if there's a goal and the van can leave its tile.

@@ -31,6 +31,10 @@ pub fn Tile.toward(self, direction: Direction) -> Tile {
   Tile { x: @x + direction.dx, y: @y + direction.dy }
 }
 
+pub fn Tile.direction_to(self, neighbor: Tile) -> Direction {
+  Direction.all.first_where(each => @toward(each) == neighbor) else panic("they're side by side")
+}
+
 pub spec fn are_side_by_side(a: Tile, b: Tile) -> Bool {
   (a.x - b.x).abs() + (a.y - b.y).abs() == 1
 }

@@ -6,7 +6,7 @@ import ./chase { Chase }
 import ./compass
 import ./forecast { Forecast }
 import ./game_time { ticks_per_minute }
-import ./map_view
+import ./looks { Look }
 import ./palette
 import ./radio
 import ./trip { Trip }
@@ -27,7 +27,7 @@ pub fn show(chase: Chase, forecast: Forecast?, route: Trip? = none) {
 
     ui.column(() => wind_table(chase))
     ui.column(() => radio_status(chase))
-    ui.column(() => map_view.show_legend())
+    ui.column(() => legend())
   })
 }
 
@@ -103,7 +103,7 @@ fn radio_status(chase: Chase) {
     ui.label("No more changes")
   } else if chase.radio.pending(chase.now) is some(call) {
     wait = game_time.format(call.made_at + radio.delay - chase.now)
-    line = "{map_view.call_arrow(call.request)} To {weather.height(call.level)} m in {wait}"
+    line = "{looks.call_arrow(call.request)} To {weather.height(call.level)} m in {wait}"
     ui.label(line, style: Style { color: palette.van })
     show_call_warning(chase)
   } else {
@@ -115,4 +115,25 @@ pub fn show_call_warning(chase: Chase) {
   if chase.call_mark() is some(mark) and mark.may_be_too_late {
     ui.label("May be too late", style: Style { color: palette.warning })
   }
+}
+
+fn legend() {
+  legend_row(looks.balloon, "balloon", looks.van(none).whole, "van")
+  legend_row(looks.shading(20), "forecast", looks.course, "course")
+  legend_row(looks.field(:grass), "clear", looks.gate(:east).whole, "gate")
+  legend_row(looks.field(:crops), "crops", looks.field(:sheep), "sheep")
+  legend_row(looks.field(:wood), "wood", looks.field(:marsh), "marsh")
+  legend_row(looks.lane([:east, :west]), "lane", looks.ford([:east, :west]), "ford")
+}
+
+fn legend_row(left: Look, left_name: Str, right: Look, right_name: Str) {
+  ui.styled_text(
+    [
+      Run { text: left.text, style: left.style },
+      Run { text: " {left_name}".pad_end(10) },
+      Run { text: right.text, style: right.style },
+      Run { text: " {right_name}" },
+    ],
+    wraps: false,
+  )
 }

@@ -114,3 +114,15 @@ test "at every tick of her way down, the panel gives the time until she really l
     expect line == "LANDING in {game_time.format(chase.now - time)}"
   }
 }
+
+test "the legend names each mark" {
+  shown = Picture.of_panel((edit provider) => with ui.View = edit provider { legend() })
+  expect shown.text().lines() == [
+    "() balloon  [] van",
+    "▒▒ forecast ∙∙ course",
+    "   clear    #▸ gate",
+    "≡≡ crops    m  sheep",
+    "♣♠ wood     \"  marsh",
+    "━━ lane     ╍╍ ford",
+  ]
+}

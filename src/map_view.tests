@@ -1,10 +1,13 @@
 // These read the map back from the characters that were drawn, as a player would.
 import colors
+import extra/tui { Style }
 import ./balloon { Balloon }
+import ./country { Cover, Gate }
 import ./crew { finished, landed }
 import ./forecast { Chance }
 import ./grid { Area }
 import ./picture { Picture, text_of, tiles_of }
+import ./radio { Request }
 import ./setting { Setting }
 import ./sketches
 import ./weather { Weather }
@@ -370,18 +373,6 @@ test "the van's track joins the tiles that it drove between, and no others" {
   drive = [(0, 0), (1, 0), (1, 1), (1, 0), (2, 0), (2, 1)].map(((x, y)) => Tile { x, y })
   drawn = Picture.of_map((edit frame) => draw_drive(edit frame, drive))
   expect drawn.over(Area { left: 0, top: 0, width: 3, height: 2 }) == "╺━┳━┓ " + "  ╹ ╹ "
-}
-
-test "the legend names each mark" {
-  legend = Picture.of_panel((edit provider) => with ui.View = edit provider { show_legend() })
-  expect legend.text().lines() == [
-    "() balloon  [] van",
-    "▒▒ forecast ∙∙ course",
-    "   clear    #▸ gate",
-    "≡≡ crops    m  sheep",
-    "♣♠ wood     \"  marsh",
-    "━━ lane     ╍╍ ford",
-  ]
 }
 
 // The tiles that have any style at all when there are no colors.

@@ -41,7 +41,7 @@ fn expect_on_time(country: Country, take van: Van, goal: Tile) {
     expect Trip.quickest(country, van, now, goal)
       == Trip { ..planned, tiles: planned.tiles[done..] }
     next = planned.tiles[done + 1]
-    van.steer(country, Direction.all.filter(way => van.at.toward(way) == next)[0])
+    van.steer(country, van.at.direction_to(next))
     van.tick(country)
     now += 1
     if van.at == next { done += 1 }

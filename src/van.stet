@@ -27,6 +27,12 @@ pub type Van {
 
 pub fn Van.new(at: Tile, heading: Direction) -> Van { Van { at, heading } }
 
+// The way that it's shown pointing, unless it's parked. That's the way that it will turn, so that
+// the player can see that their key was taken.
+pub fn Van.pointing(self) -> Direction? {
+  if @is_moving { @next_turn else @heading } else { none }
+}
+
 // A parked van sets off only if there's a road that way.
 pub fn Van.steer(edit self, country: Country, direction: Direction) {
   claim @at == old @at and @delay == old @delay
