@@ -1,29 +1,45 @@
 // These read the map back from the characters that were drawn, as a player would.
-import colors
-import extra/tui { Style }
-import ./balloon { Balloon }
 import ./country { Cover, Gate }
-import ./crew { finished, landed }
+import ./crew
 import ./forecast { Chance }
-import ./grid { Area }
-import ./picture { Picture, text_of, tiles_of }
-import ./radio { Request }
+import ./grid { Area, Direction }
+import ./picture { Picture }
+import ./plan { Plan }
+import ./plan_view { draw_plan }
+import ./result_view { draw_result }
 import ./setting { Setting }
-import ./sketches
-import ./weather { Weather }
-import ./wind { Wind }
+import ./sketches { with_balloon_at, with_mark_on }
+
+pub fn picture_of(country: Country) -> Picture {
+  Picture.of_map((edit frame) => draw_country(edit frame, country))
+}
+
+const chance_marks = "0123456789%"
+
+// `text` with the balloon on it wherever `seen` has her. If she's on its chance, that's all shaded.
+fn with_balloon_over(text: Str, seen: Str, shading: Char) -> List<Char> {
+  var marks = text.char_list(), is_on_chance = false
+  for at, mark in seen.char_list() {
+    if mark is '(' | ')' {
+      is_on_chance = is_on_chance or chance_marks.contains("{marks[at]}")
+      marks[at] = mark
+    }
+  }
+
+  marks.map(mark => if is_on_chance and chance_marks.contains("{mark}") { shading } else { mark })
+}
 
 test "a gate's arrow points at its lane" {
   (x, y, text) = each((5, 4, "▴#"), (6, 5, "#▸"), (5, 6, "▾#"), (4, 5, "◂#"))
   inside = Tile { x: 5, y: 5 }
   var country = Country.new()
   country.add_field(Field { ..sketches.plot(5, 5), gate: Gate { inside, lane: Tile { x, y } } })
-  expect Picture.of_map((edit frame) => draw_country(edit frame, country)).at(inside) == text
+  expect picture_of(country).at(inside) == text
 }
 
 test "a road is drawn leading just where it leads, and every gate is shown" (map_number: u32) {
   country = Setting.new(map_number).country
-  drawn = Picture.of_map((edit frame) => draw_country(edit frame, country))
+  drawn = picture_of(country)
   for (direction, marks) in [
     (Direction.north, "╋┣┻┗┫┃┛╹╏"),
     (:east, "━╍"),
@@ -47,10 +63,7 @@ test "a road is drawn leading just where it leads, and every gate is shown" (map
 
 test "a ford is drawn along its lane" {
   (sketch, text) = each(("...\n+=+", "╍╍"), (".+.\n.=.\n.+.", "╏~"))
-  expect Picture
-      .of_map((edit frame) => draw_country(edit frame, sketches.roads(sketch)))
-      .at(Tile { x: 1, y: 1 })
-    == text
+  expect picture_of(sketches.roads(sketch)).at(Tile { x: 1, y: 1 }) == text
 }
 
 test "each kind of field looks as the legend says" {
@@ -58,8 +71,7 @@ test "each kind of field looks as the legend says" {
     each((Cover.grass, "  "), (:crops, "≡≡"), (:sheep, "m "), (:wood, "♣♠"), (:marsh, "\" "))
   var country = Country.new()
   country.add_field(Field { ..sketches.plot(5, 5), cover, gate: none })
-  expect Picture.of_map((edit frame) => draw_country(edit frame, country)).at(Tile { x: 5, y: 5 })
-    == text
+  expect picture_of(country).at(Tile { x: 5, y: 5 }) == text
 }
 
 test "a likelier field is shaded darker, and shows its chance without hiding its gate" {
@@ -100,30 +112,6 @@ test "just the forecast's fields are shaded, each with its own chance" (map_numb
   expect dotted.size > 0 and course.has_all(dotted)
 }
 
-// The setting with the balloon moved. She needs some wind that leaves her a field.
-fn with_balloon_at(setting: Setting, at: Point) -> Setting {
-  balloons = Direction.all.filter_map(way => {
-    Balloon.aloft(setting.country.fields, at, Wind { east: way.dx, south: way.dy })
-  })
-
-  Setting { ..setting, balloon: balloons[0] }
-}
-
-const chance_marks = "0123456789%"
-
-// `text` with the balloon on it wherever `seen` has her. If she's on its chance, that's all shaded.
-fn with_balloon_over(text: Str, seen: Str, shading: Char) -> List<Char> {
-  var marks = text.char_list(), is_on_chance = false
-  for at, mark in seen.char_list() {
-    if mark is '(' | ')' {
-      is_on_chance = is_on_chance or chance_marks.contains("{marks[at]}")
-      marks[at] = mark
-    }
-  }
-
-  marks.map(mark => if is_on_chance and chance_marks.contains("{mark}") { shading } else { mark })
-}
-
 test "wherever the balloon is, a chance is whole, or she's on it and just its shading shows" (
   map_number: u32,
   is_planning: Bool,
@@ -160,25 +148,6 @@ test "wherever the balloon is, a chance is whole, or she's on it and just its sh
   }
 }
 
-test "the plan letters each listed field, and hides no gate or chance" (
-  map_number: u32,
-  now: u8,
-  choice: u8,
-) {
-  chase = crew.chase_at(map_number, now)
-  var plan = Plan.new(chase)
-  for _ in 0..choice % 3 { plan.move_choice(1) }
-  drawn = Picture.of_map((edit frame) => draw_plan(edit frame, chase, plan))
-  expect drawn.tiles_with("ABCDEFG").size == plan.rows().size
-  for position, row in plan.rows() {
-    expect drawn.over(chase.country.fields[row.field].area).contains("ABCDEF"[position..=position])
-  }
-
-  chosen = plan.choice.made_in(chase)
-  plain = Picture.of_map((edit frame) => draw_chase(edit frame, chosen, plan.forecast()))
-  for tile in plain.tiles_with("#%0123456789") { expect drawn.at(tile) == plain.at(tile) }
-}
-
 test "a call's mark takes one character, and leaves the way that a road leads" {
   (sketch, text) = each(
     (".+.\n.+.\n.+.", "┃↓"),
@@ -197,15 +166,6 @@ test "a call's mark takes one character, and leaves the way that a road leads" {
   })
 
   expect drawn.at(mark.tile) == text
-}
-
-// The chase just after a climb is called, in a wind that puts its mark on this tile.
-fn with_mark_on(setting: Setting, tile: Tile) -> Chase {
-  (from, to) = (setting.balloon.at, tile.middle())
-  wind = Wind { east: (to.x - from.x) / 24, south: (to.y - from.y) / 24 }
-  var chase = Chase.new(Setting { ..setting, weather: Weather { spells: [[wind; 4]] } })
-  chase.call(:climb)
-  chase
 }
 
 test "on any tile, a call's mark shows unless a chance or the balloon covers it, and keeps a gate's pointer" {
@@ -308,7 +268,7 @@ test "her field is marked, and the result has both tracks from end to end" (map_
   expect flown.has_all(during.tiles_with("•")) and during.tiles_with("•").size > 0
 
   // Nothing but the van and the balloon hides a road, or her gate.
-  var bare = Picture.of_map((edit frame) => draw_country(edit frame, chase.country))
+  bare = picture_of(chase.country)
   gate = chase.meeting_gate() else panic("she's down")
   for tile in whole_map.tiles().filter(each => chase.country.is_road(each) or each == gate.inside) {
     expect during.at(tile) == bare.at(tile) or during.tiles_with("()[").has(tile)
@@ -321,175 +281,4 @@ test "her field is marked, and the result has both tracks from end to end" (map_
   expect result.tiles_with("●").union(covered) == flown.union(covered)
   lines = result.tiles_with("╋┣┻┗┫┃┛╹┳┏━╺┓╻╸")
   expect lines.union(covered) == driven.union(covered)
-}
-
-fn result_of(chase: Chase) -> Picture {
-  Picture.of_map((edit frame) => draw_result(edit frame, chase))
-}
-
-test "the result marks where a call took effect" {
-  result = result_of(finished(Setting.new(4), [(0, :descend)]))
-  expect result.tiles_with("↓") == Set.of([Tile { x: 25, y: 6 }])
-  expect result.tiles_with("↑") == Set()
-}
-
-test "the result has no mark for a call that was given back" {
-  expect result_of(finished(Setting.new(76), [(132, :climb)])).tiles_with("↑↓") == Set()
-}
-
-test "a call's mark shows over the van's start, and a later mark covers it" {
-  // She crawls along above the lane, and is still over the van's start after four minutes.
-  var setting = sketches.along_one_lane(8)
-  setting.weather = Weather { spells: [[Wind { east: 5, south: 0 }; 4]] }
-  setting.balloon = Balloon.aloft(
-    setting.country.fields,
-    setting.van_start.middle(),
-    setting.balloon.choice.wind,
-  ) else panic("no field")
-  expect result_of(finished(setting, [(0, :climb)])).at(setting.van_start) == "G↑"
-  expect result_of(finished(setting, [(0, :climb), (24, :descend)])).at(setting.van_start) == "G↓"
-}
-
-test "each change of height is marked where it happened, and nothing else is" (
-  map_number: u32,
-  calls: [(u8, Request); 4],
-) {
-  chase = finished(Setting.new(map_number), calls.map(call => (Int(call.0), call.1)))
-  var marks = Map<Tile, Text>()
-  for time in 1..chase.flight.size {
-    change = chase.radio.level_at(time) - chase.radio.level_at(time - 1)
-    if change != 0 {
-      marks[chase.flight[time].tile()] = if change > 0 { "↑" } else { "↓" }
-    }
-  }
-
-  result = result_of(chase)
-  covered = result.tiles_with("()[")
-  expect Set.of(marks.keys()).has_all(result.tiles_with("↑↓"))
-  for tile, mark in marks { expect result.at(tile).contains(mark) or covered.has(tile) }
-}
-
-test "the van's track joins the tiles that it drove between, and no others" {
-  drive = [(0, 0), (1, 0), (1, 1), (1, 0), (2, 0), (2, 1)].map(((x, y)) => Tile { x, y })
-  drawn = Picture.of_map((edit frame) => draw_drive(edit frame, drive))
-  expect drawn.over(Area { left: 0, top: 0, width: 3, height: 2 }) == "╺━┳━┓ " + "  ╹ ╹ "
-}
-
-// The tiles that have any style at all when there are no colors.
-fn standing_out(chase: Chase, route: Trip? = none) -> Set<Tile> {
-  drawn = Picture.of_map((edit frame) => draw_chase(edit frame, chase, none, route))
-  tiles_of(drawn.on_terminal(:no_color).places_where(cell => cell.style != Style {}))
-}
-
-test "without colors, her gate can be found though the balloon is on top of it" {
-  chase = landed(Setting.new(343))
-  gate = chase.meeting_gate() else panic("she's down")
-  expect Picture.of_map((edit frame) => draw_chase(edit frame, chase, none)).at(gate.inside) == "()"
-  expect standing_out(chase) == Set.of([gate.lane])
-}
-
-test "without colors, just the lane outside her gate stands out, wherever that gate is" {
-  area = Area { left: 2, top: 2, width: each(2..5), height: each(2..5) }
-  var setting = sketches.along_one_lane(8)
-  setting.country = sketches.roads("++++++++\n".repeat(8))
-  setting.country.add_field(Field { area, cover: :grass })
-  for inside in area.tiles() {
-    for lane in inside.neighbors().filter(tile => setting.country.is_road(tile)) {
-      setting.country.fields[0].gate = Gate { inside, lane }
-      start = Point { ..area.middle(), x: 0 }
-      setting.balloon = Balloon.aloft(setting.country.fields, start, setting.balloon.choice.wind)
-        else panic("no field")
-      expect standing_out(landed(setting)) == Set.of([lane])
-    }
-  }
-}
-
-test "without colors, just the route stands out, and it hides no road" (map_number: u32, pick: u8) {
-  chase = Chase.new(Setting.new(map_number))
-  gates = chase.country.fields.filter_map(field => field.gate)
-  trip = Trip.quickest(chase.country, chase.van, chase.now, gates[pick % gates.size].lane)
-  drawn = Picture.of_map((edit frame) => draw_chase(edit frame, chase, none, trip))
-  expect drawn.lines()
-    == Picture.of_map((edit frame) => draw_chase(edit frame, chase, none)).lines()
-  expect standing_out(chase, trip) == Set.of(trip.tiles[1..])
-
-  // It never runs beside itself, so there's only one way to follow it.
-  for tile in trip.tiles {
-    expect tile.neighbors().count(next => trip.tiles.has(next)) <= 2
-  }
-}
-
-test "without colors, the route has no gap wherever the balloon is over it" {
-  var setting = sketches.along_one_lane(8)
-  start = Point { x: 250 * each(0..30), y: 500 }
-  setting.balloon =
-    Balloon.aloft(setting.country.fields, start, setting.balloon.choice.wind) else panic("no field")
-  chase = Chase.new(setting)
-  trip = Trip.quickest(chase.country, chase.van, chase.now, Tile { x: 5, y: 0 })
-  expect standing_out(chase, trip) == Set.of(trip.tiles[1..])
-}
-
-// The characters that can't be seen on such a terminal, since they're the color of what's behind.
-fn invisible_marks(support: colors.ColorSupport, draw: fn(edit Frame)) -> Set<Char> {
-  cells = Picture.of_map(draw).on_terminal(support).rows.flat_map(row => row)
-  unseen = cells.filter(cell => cell.mark != ' ' and cell.style.color == cell.style.background)
-  Set.of(unseen.map(cell => cell.mark))
-}
-
-test "a call's mark on the route is lit with it, and can be seen with any colors" {
-  chase = with_mark_on(sketches.along_one_lane(8), Tile { x: 3, y: 0 })
-  trip = Trip.quickest(chase.country, chase.van, chase.now, Tile { x: 5, y: 0 })
-  drawn = Picture.of_map((edit frame) => draw_chase(edit frame, chase, none, trip))
-  row = drawn.on_terminal(:no_color).rows[0]
-  expect text_of(row.filter(cell => cell.style.reverse)) == "━━━━━↑━━━━"
-  support = each(colors.ColorSupport.ansi16, :ansi256)
-  expect invisible_marks(support, (edit frame) => draw_chase(edit frame, chase, none, trip))
-    == Set()
-}
-
-test "without colors, the plan's mark shows on the lit route, and the lane still runs north and south" {
-  chase = Chase.new(Setting.new(12))
-  var plan = Plan.new(chase)
-  plan.move_choice(1)
-  shown = Picture.of_map((edit frame) => draw_plan(edit frame, chase, plan)).on_terminal(:no_color)
-  trip = plan.trip() else panic("she has a forecast")
-  expect text_of(shown.cells_at(Tile { x: 23, y: 15 }).filter(cell => cell.style.reverse)) == "┃↑"
-  expect shown.lit_tiles() == Set.of(trip.tiles[1..])
-}
-
-test "the plan marks a call that has no forecast" {
-  var setting = sketches.along_one_lane(20)
-  setting.weather = Weather { spells: [[Wind { east: 0, south: 100 }; 4]] }
-  chase = Chase.new(setting)
-  var plan = Plan.new(chase)
-  plan.move_choice(1)
-  drawn = Picture.of_map((edit frame) => draw_plan(edit frame, chase, plan))
-  expect plan.outcome(:climb) is :no_forecast
-  expect drawn.tiles_with("↑") == Set.of([Tile { x: 0, y: 3 }])
-}
-
-test "with 16 colors, a hedge doesn't look like clear grass" {
-  expect invisible_marks(:ansi16, (edit frame) => draw_country(edit frame, Country.new())) == Set()
-}
-
-test "every mark on the map and the result can be seen, with 16 colors or 256" (map_number: u32) {
-  at_launch = Chase.new(Setting.new(map_number))
-  called = at_launch.after_call(:climb)
-  met = finished(Setting.new(map_number))
-  for support in [colors.ColorSupport.ansi16, :ansi256] {
-    invisible = [
-      invisible_marks(
-        support,
-        (edit frame) => draw_chase(edit frame, at_launch, at_launch.forecast()),
-      ),
-      invisible_marks(support, (edit frame) => draw_chase(edit frame, called, called.forecast())),
-      invisible_marks(support, (edit frame) => draw_chase(edit frame, met, none)),
-      invisible_marks(
-        support,
-        (edit frame) => draw_plan(edit frame, at_launch, Plan.new(at_launch)),
-      ),
-      invisible_marks(support, (edit frame) => draw_result(edit frame, met)),
-    ]
-    expect Set.of(invisible.flat_map(marks => marks.keys())) == Set()
-  }
 }

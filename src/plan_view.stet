@@ -1,12 +1,32 @@
-// The panel beside the map, while the plan is open.
+// The map and the panel, while the plan is open.
 import extra/term_ui as ui
-import extra/tui { Style }
+import extra/tui { Frame, Style }
 import ./chase { Chase }
+import ./country { Field }
 import ./game_time
 import ./instruments
+import ./looks
+import ./map_view { tile_width }
 import ./plan { Choice, Outcome, Plan, Row, letter }
 
 const heading = Style { bold: true }
+
+// The chase as it would look after the selected choice, with its fields' letters over everything.
+pub fn draw_plan(edit frame: Frame, chase: Chase, plan: Plan) {
+  map_view.draw_chase(edit frame, plan.choice.made_in(chase), plan.forecast(), plan.trip())
+  for position, row in plan.rows() {
+    draw_letter(edit frame, chase.country.fields[row.field], letter(position))
+  }
+}
+
+// It goes at an end of the gate's row, which is clear of the chance and of her landing place.
+fn draw_letter(edit frame: Frame, field: Field, text: Str) {
+  area = field.area
+  gate = field.landing_gate()
+  (first, last) = (area.left * tile_width, (area.left + area.width) * tile_width - 1)
+  column = if gate.inside.x == area.left { last } else { first }
+  map_view.paint_at(edit frame, column, gate.inside.y, looks.letter(text))
+}
 
 pub fn show(chase: Chase, plan: Plan) {
   ui.column(gap: 1, () => {

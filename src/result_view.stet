@@ -1,12 +1,57 @@
-// The panel beside the map, once the van has met her.
+// The map and the panel, once the van has met her.
 import extra/term_ui as ui
-import extra/tui { Run, Style }
+import extra/tui { Frame, Run, Style }
 import ./chase { Chase }
+import ./country { Country }
 import ./game_time
-import ./grid { Point, Tile }
+import ./grid { Direction, Point, Tile, whole_map }
+import ./looks
+import ./map_view { paint, paint_second }
 import ./palette
+import ./radio
 import ./routes
 import ./score
+
+// Both tracks, over a faded map. Each line is a layer, which covers those before it.
+pub fn draw_result(edit frame: Frame, chase: Chase) {
+  draw_faded_country(edit frame, chase.country)
+  map_view.draw_meeting_place(edit frame, chase)
+  draw_drive(edit frame, chase.drive)
+  draw_flight(edit frame, chase.flight)
+  paint(edit frame, chase.drive[0], looks.start)
+  draw_calls(edit frame, chase)
+  map_view.draw_balloon(edit frame, chase.balloon.at)
+  map_view.draw_van(edit frame, chase.van)
+}
+
+fn draw_faded_country(edit frame: Frame, country: Country) {
+  for tile in whole_map.tiles() { paint(edit frame, tile, looks.faded_ground(country, tile)) }
+}
+
+fn draw_flight(edit frame: Frame, flight: [Point]) {
+  for tile in Set.of(flight.map(point => point.tile())) {
+    paint_second(edit frame, tile, looks.flown)
+  }
+}
+
+// Marks her track where each call took effect. One that didn't has been given back by now.
+fn draw_calls(edit frame: Frame, chase: Chase) {
+  for call in chase.radio.calls {
+    tile = chase.flight[call.made_at + radio.delay].tile()
+    paint_second(edit frame, tile, looks.call_mark(call.request))
+  }
+}
+
+fn draw_drive(edit frame: Frame, drive: [Tile]) {
+  var driven = Map<Tile, List<Direction>>()
+  for step in 1..drive.size {
+    (from, to) = (drive[step - 1], drive[step])
+    driven.get_or_insert(from, []).push_unique(from.direction_to(to))
+    driven.get_or_insert(to, []).push_unique(to.direction_to(from))
+  }
+
+  for tile, exits in driven { paint(edit frame, tile, looks.driven(exits)) }
+}
 
 pub fn show(chase: Chase) {
   ui.column(gap: 1, () => {

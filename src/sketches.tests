@@ -1,7 +1,8 @@
-// Small countries for tests, drawn by hand.
+// Small countries for tests, drawn by hand, and ways to rig a setting.
 import ./balloon { Balloon }
+import ./chase { Chase }
 import ./country { Country, Field, Gate }
-import ./grid { Area, Tile }
+import ./grid { Area, Direction, Point, Tile }
 import ./setting { Setting }
 import ./weather { Weather }
 import ./wind { Wind }
@@ -37,4 +38,22 @@ pub fn along_one_lane(field_x: Int) -> Setting {
     balloon,
     van_start: Tile { x: 0, y: 0 },
   }
+}
+
+// The setting with the balloon moved. She needs some wind that leaves her a field.
+pub fn with_balloon_at(setting: Setting, at: Point) -> Setting {
+  balloons = Direction.all.filter_map(way => {
+    Balloon.aloft(setting.country.fields, at, Wind { east: way.dx, south: way.dy })
+  })
+
+  Setting { ..setting, balloon: balloons[0] }
+}
+
+// The chase just after a climb is called, in a wind that puts its mark on this tile.
+pub fn with_mark_on(setting: Setting, tile: Tile) -> Chase {
+  (from, to) = (setting.balloon.at, tile.middle())
+  wind = Wind { east: (to.x - from.x) / 24, south: (to.y - from.y) / 24 }
+  var chase = Chase.new(Setting { ..setting, weather: Weather { spells: [[wind; 4]] } })
+  chase.call(:climb)
+  chase
 }

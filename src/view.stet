@@ -77,10 +77,10 @@ fn status(app: App) -> Str {
 fn map_and_panel(app: App) {
   map_width = ui.Length.fixed(map_view.width)
   if app.chase.has_met() {
-    ui.canvas(width: map_width, (edit frame) => map_view.draw_result(edit frame, app.chase))
+    ui.canvas(width: map_width, (edit frame) => result_view.draw_result(edit frame, app.chase))
     result_view.show(app.chase)
   } else if app.plan is some(plan) {
-    ui.canvas(width: map_width, (edit frame) => map_view.draw_plan(edit frame, app.chase, plan))
+    ui.canvas(width: map_width, (edit frame) => plan_view.draw_plan(edit frame, app.chase, plan))
     plan_view.show(app.chase, plan)
   } else {
     route = app.route()
