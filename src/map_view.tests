@@ -10,6 +10,9 @@ import ./result_view { draw_result }
 import ./setting { Setting }
 import ./sketches { with_balloon_at, with_mark_on }
 
+// It's out of the way of what the tests look at.
+const far_van = Van.new(Tile { x: 20, y: 10 }, :east)
+
 pub fn picture_of(country: Country) -> Picture {
   Picture.of_map((edit frame) => draw_country(edit frame, country))
 }
@@ -88,8 +91,8 @@ test "a likelier field is shaded darker, and shows its chance without hiding its
   country.add_field(field)
   drawn = Picture.of_map((edit frame) => {
     draw_country(edit frame, country)
-    draw_shading(edit frame, field, percent)
-    draw_chance(edit frame, field, percent, balloon: Point { x: 0, y: 0 })
+    draw_shading(edit frame, [LikelyField { field, percent }])
+    draw_chances(edit frame, [LikelyField { field, percent }], balloon: Point { x: 0, y: 0 })
   })
 
   expect drawn.over(field.area) == text
@@ -162,7 +165,7 @@ test "a call's mark takes one character, and leaves the way that a road leads" {
   mark = CallMark { tile: Tile { x: 1, y: 1 }, request: :descend, may_be_too_late: false }
   drawn = Picture.of_map((edit frame) => {
     draw_country(edit frame, country)
-    draw_call_mark(edit frame, country, mark, none)
+    draw_call_mark(edit frame, country, far_van, mark, none)
   })
 
   expect drawn.at(mark.tile) == text
@@ -249,7 +252,27 @@ test "the van points the way that it will go" {
 
 test "the balloon is drawn where she is, even in a corner" {
   tile = each(Tile { x: 0, y: 0 }, Tile { x: 7, y: 3 }, Tile { x: 28, y: 20 })
-  expect Picture.of_map((edit frame) => draw_balloon(edit frame, tile.middle())).at(tile) == "()"
+  expect Picture.of_map((edit frame) => draw_balloon(edit frame, tile.middle(), far_van)).at(tile)
+    == "()"
+}
+
+test "the balloon passes behind the van's tile, and a call's mark on it" {
+  (x, plain, marked) = each(
+    (500, "()[]━━", "()[↑━━"),
+    (1000, "╺([]━━", "╺([↑━━"),
+    (1500, "╺━[]━━", "╺━[↑━━"),
+    (2000, "╺━[])━", "╺━[↑)━"),
+    (2500, "╺━[]()", "╺━[↑()"),
+  )
+  parked = Setting { ..sketches.along_one_lane(8), van_start: Tile { x: 1, y: 0 } }
+  setting = with_balloon_at(parked, Point { x, y: 500 })
+  for (chase, text) in [
+    (Chase.new(setting), plain),
+    (with_mark_on(setting, setting.van_start), marked),
+  ] {
+    drawn = Picture.of_map((edit frame) => draw_chase(edit frame, chase, none))
+    expect drawn.over(Area { left: 0, top: 0, width: 3, height: 1 }) == text
+  }
 }
 
 test "her field is marked, and the result has both tracks from end to end" (map_number: u32) {

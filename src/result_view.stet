@@ -20,7 +20,7 @@ pub fn draw_result(edit frame: Frame, chase: Chase) {
   draw_flight(edit frame, chase.flight)
   paint(edit frame, chase.drive[0], looks.start)
   draw_calls(edit frame, chase)
-  map_view.draw_balloon(edit frame, chase.balloon.at)
+  map_view.draw_balloon(edit frame, chase.balloon.at, chase.van)
   map_view.draw_van(edit frame, chase.van)
 }
 
