@@ -57,7 +57,7 @@ pub type Chase {
     @now - @reports.latest[@radio.level_at(@now)].made_at <= @now % (2 * ticks_per_minute)
   }
   // She only agrees to a call that's due before her fuel runs low.
-  claim every call in @radio.calls { call.made_at + radio.delay < fuel_time }
+  claim every call in @radio.calls { call.due_at() < fuel_time }
   // A call that's given back never buys a fourth.
   claim @calls_agreed <= 3
   claim if @balloon.stage is :drifting { @calls_agreed == @radio.calls.size }
@@ -420,7 +420,7 @@ pub fn mark_is_right_while_the_report_holds(before: Chase) -> Bool {
     return true
   }
 
-  if after.now == call.made_at + radio.delay { return after.balloon.at.tile() == mark.tile }
+  if after.now == call.due_at() { return after.balloon.at.tile() == mark.tile }
   after.reports.latest[after.radio.level_at(after.now)].wind != wind or after.call_mark() == mark
 }
 
@@ -436,7 +436,7 @@ pub fn warning_is_right_while_the_report_holds(before: Chase) -> Bool {
   level = before.radio.level_at(before.now)
   wind = before.weather.wind_at(level, before.now)
   if before.reports.latest[level].wind != wind { return true }
-  wait = call.made_at + radio.delay - before.now
+  wait = call.due_at() - before.now
   prove mark.may_be_too_late
     == not can_drift_at(before.country.fields, wind.carry_for(wait, before.balloon.at), wind)
   prove (after.balloon.stage is :drifting)

@@ -133,7 +133,7 @@ pub data CallMark { tile: Tile, request: Request, may_be_too_late: Bool }
 // all pick a field first, or find none.
 pub fn call_mark(fields: [Field], known: Knowledge) -> CallMark? {
   call = try known.radio.pending(known.now)
-  wait = call.made_at + radio.delay - known.now
+  wait = call.due_at() - known.now
   wind = known.reports.latest[known.radio.level_at(known.now)].wind
   place = wind.carry_for(wait, known.position)
 

@@ -102,7 +102,7 @@ fn radio_status(chase: Chase) {
   if chase.balloon.stage is not :drifting {
     ui.label("No more changes")
   } else if chase.radio.pending(chase.now) is some(call) {
-    wait = game_time.format(call.made_at + radio.delay - chase.now)
+    wait = game_time.format(call.due_at() - chase.now)
     line = "{looks.call_arrow(call.request)} To {weather.height(call.level)} m in {wait}"
     ui.label(line, style: Style { color: palette.van })
     show_call_warning(chase)

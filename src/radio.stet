@@ -13,6 +13,15 @@ pub table Request | step: Int {
 
 pub data Call { made_at: Ticks, request: Request, level: Level }
 
+// When a call that's made at this time takes effect.
+fn due_time(made_at: Ticks) -> Ticks {
+  claim (result - made_at) * game_time.seconds_per_tick == 120
+
+  made_at + delay
+}
+
+pub fn Call.due_at(self) -> Ticks { due_time(@made_at) }
+
 pub type Refusal = no_calls_left | still_answering | too_high | too_low | too_late
 
 pub type Radio { pub readonly calls: List<Call> = [] }
@@ -33,16 +42,14 @@ pub fn Radio.calls_left(self) -> Size { call_allowance - @calls.size }
 pub fn Radio.level_at(self, time: Ticks) -> Level {
   var level = launch_level
   for call in @calls {
-    if call.made_at + delay <= time { level = call.level }
+    if call.due_at() <= time { level = call.level }
   }
 
   level
 }
 
 // The call that she has heard, but that hasn't taken effect yet.
-pub fn Radio.pending(self, now: Ticks) -> Call? {
-  @calls.first_where(call => now < call.made_at + delay)
-}
+pub fn Radio.pending(self, now: Ticks) -> Call? { @calls.first_where(call => now < call.due_at()) }
 
 // Makes a call, or says why it can't be made. `deadline` is when she stops drifting. Only one call
 // is open at a time, so that a key that's held down doesn't spend them all at once.
@@ -60,7 +67,7 @@ pub fn Radio.call(edit self, request: Request, now: Ticks, deadline: Ticks) {
     }
   }
 
-  if now + delay >= deadline { fail Refusal.too_late }
+  if due_time(now) >= deadline { fail Refusal.too_late }
   if @calls_left() == 0 { fail Refusal.no_calls_left }
   if @pending(now) is not none { fail Refusal.still_answering }
   level = Level.of(@level_at(now) + request.step) else {
@@ -75,7 +82,7 @@ pub fn Radio.give_back_unused(edit self, now: Ticks) {
   // That doesn't change any height that she has flown at.
   claim every time in 0..now { @level_at(time) == (old self).level_at(time) }
 
-  @calls.retain(call => call.made_at + delay < now)
+  @calls.retain(call => call.due_at() < now)
 }
 
 pub spec fn Radio.allows(self, request: Request, now: Ticks, deadline: Ticks) -> Bool {

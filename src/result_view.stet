@@ -8,7 +8,6 @@ import ./grid { Direction, Point, Tile, whole_map }
 import ./looks
 import ./map_view { paint, paint_second }
 import ./palette
-import ./radio
 import ./routes
 import ./score
 
@@ -37,7 +36,7 @@ fn draw_flight(edit frame: Frame, flight: [Point]) {
 // Marks her track where each call took effect. One that didn't has been given back by now.
 fn draw_calls(edit frame: Frame, chase: Chase) {
   for call in chase.radio.calls {
-    tile = chase.flight[call.made_at + radio.delay].tile()
+    tile = chase.flight[call.due_at()].tile()
     paint_second(edit frame, tile, looks.call_mark(call.request))
   }
 }
