@@ -152,8 +152,7 @@ spec fn Chase.only_orders_differ(self, before: Chase) -> Bool {
 
 // Asks her to change height. Her answer is in `news`.
 pub fn Chase.call(edit self, request: Request) {
-  spec is_allowed =
-    (old @balloon).stage is :drifting and (old @radio).allows(request, old @now, fuel_time)
+  spec is_allowed = (old self).allows_call(request)
   claim if is_allowed {
     @radio.calls.size == old @radio.calls.size + 1
   } else {
@@ -170,14 +169,33 @@ pub fn Chase.call(edit self, request: Request) {
 
   claim @only_orders_differ(old self) and @van == old @van
 
-  deadline = if @balloon.stage is :drifting { fuel_time } else { @now }
-  @radio.call(request, @now, deadline) catch refusal {
+  @radio = @radio_after(request) catch refusal {
     @news = :refused(refusal)
     return
   }
 
   @calls_agreed += 1
   @news = :agreed(@radio.calls[@radio.calls.size - 1])
+}
+
+pub fn Chase.would_refuse(self, request: Request) -> Bool {
+  claim result == not @allows_call(request)
+
+  _ = @radio_after(request) catch _ { return true }
+  false
+}
+
+// The radio with this call made. It fails with her reason if she refuses.
+fn Chase.radio_after(self, request: Request) -> Radio {
+  // She may have picked a field well before her fuel ran low, and she holds no level after that.
+  if @balloon.stage is not :drifting { fail Refusal.too_late }
+  var called = copy @radio
+  called.call(request, @now, deadline: fuel_time)
+  called
+}
+
+pub spec fn Chase.allows_call(self, request: Request) -> Bool {
+  @balloon.stage is :drifting and @radio.allows(request, @now, fuel_time)
 }
 
 // The chase as it would be after `call`.
@@ -398,7 +416,7 @@ pub proof fn forecast_uses_only_reports(a: Chase, b: Chase) {
 
 // A call that she agrees to is marked at once, with its own arrow, and any other changes no mark.
 pub proof fn only_an_agreed_call_is_marked(chase: Chase, request: Request) {
-  claim if chase.balloon.stage is :drifting and chase.radio.allows(request, chase.now, fuel_time) {
+  claim if chase.allows_call(request) {
     chase.after_call(request).call_mark()?.request == some(request)
   } else {
     chase.after_call(request).call_mark() == chase.call_mark()

@@ -1,5 +1,4 @@
 // What each choice of call would lead to, as far as the crew can tell, and which one is selected.
-import ./balloon { fuel_time }
 import ./chase { Chase }
 import ./country { Country }
 import ./forecast { Chance, Forecast, Landing }
@@ -86,7 +85,7 @@ pub spec fn Plan.previews(self, chase: Chase) -> Bool {
 
 // It has the forecast that this call would bring, unless the radio's rules don't allow the call.
 spec fn previews_call(outcome: Outcome, chase: Chase, request: Request) -> Bool {
-  if chase.balloon.stage is :drifting and chase.radio.allows(request, chase.now, fuel_time) {
+  if chase.allows_call(request) {
     outcome is not :refused and outcome.forecast() == chase.after_call(request).forecast()
   } else {
     outcome is :refused
@@ -140,8 +139,8 @@ pub fn Plan.move_row(edit self, step: Int) {
 // A call is really made, on a copy of the chase, so that the plan can't disagree with the radio.
 fn outcome_of(chase: Chase, choice: Choice) -> Outcome {
   request = choice.request else return outcome_as_it_stands(chase)
-  called = chase.after_call(request)
-  if called.news is :refused(_) { :refused } else { outcome_as_it_stands(called) }
+  if chase.would_refuse(request) { return :refused }
+  outcome_as_it_stands(chase.after_call(request))
 }
 
 fn outcome_as_it_stands(chase: Chase) -> Outcome {

@@ -51,8 +51,8 @@ pub fn Radio.level_at(self, time: Ticks) -> Level {
 // The call that she has heard, but that hasn't taken effect yet.
 pub fn Radio.pending(self, now: Ticks) -> Call? { @calls.first_where(call => now < call.due_at()) }
 
-// Makes a call, or says why it can't be made. `deadline` is when she stops drifting. Only one call
-// is open at a time, so that a key that's held down doesn't spend them all at once.
+// Makes a call, or says why it can't be made. It has to be due before `deadline`. Only one call is
+// open at a time, so that a key that's held down doesn't spend them all at once.
 pub fn Radio.call(edit self, request: Request, now: Ticks, deadline: Ticks) {
   claim succeeds == (old self).allows(request, now, deadline)
   claim if fails { self == old self }
