@@ -1,7 +1,7 @@
 // What each choice of call would lead to, as far as the crew can tell, and which one is selected.
 import ./chase { Chase }
 import ./country { Country }
-import ./forecast { Chance, Forecast, Landing }
+import ./forecast { Forecast, Landing }
 import ./game_time { Ticks }
 import ./radio { Request }
 import ./score
@@ -26,6 +26,9 @@ pub fn Choice.made_in(self, chase: Chase) -> Chase {
 
 // A field that she may land in, with the van's trip to its gate and her earliest touchdown there.
 pub data Row { field: Size, percent: Int, trip: Trip, touchdown: Ticks }
+
+// The score for making this trip, if she touches down in the field at this time.
+fn Row.points(self, touchdown: Ticks) -> Int { score.points(max(@trip.arrival - touchdown, 0)) }
 
 spec fn Row.has_quickest_trip(self, country: Country, van: Van, now: Ticks) -> Bool {
   country.fields.get(@field)?.gate is some(gate) and @trip.is_quickest(country, van, now, gate.lane)
@@ -143,56 +146,55 @@ fn outcome_of(chase: Chase, choice: Choice) -> Outcome {
   outcome_as_it_stands(chase.after_call(request))
 }
 
+// It passes on nothing that holds the real weather, or the field that she has in view.
 fn outcome_as_it_stands(chase: Chase) -> Outcome {
-  found = assess(chase.country, chase.van, chase.now, chase.forecast(), chase.certain_landing())
-  if found is some(prospect) { :rated(prospect) } else { :no_forecast }
-}
-
-// Nothing that it's given holds the real weather, or the field that she has in view.
-fn assess(
-  country: Country,
-  van: Van,
-  now: Ticks,
-  forecast: Forecast?,
-  certain: Landing?,
-) -> Prospect? {
-  claim if result is some(prospect) { prospect.forecast == forecast } else { forecast is none }
-  claim if result is some(prospect) {
-    every row in prospect.rows { row.has_quickest_trip(country, van, now) }
+  if chase.certain_landing() is some(landing) {
+    return :rated(assess_landing(chase.country, chase.van, chase.now, landing))
   }
 
-  expected = try (certain.map(landing => certainty(landing)) else forecast)
-  rows = expected.chances.map(chance => row_for(country, van, now, chance, expected.landings))
-  Prospect { forecast, rating: rating(rows, expected.landings), rows: likeliest(rows) }
+  forecast = chase.forecast() else return :no_forecast
+  :rated(assess_forecast(chase.country, chase.van, chase.now, forecast))
+}
+
+fn assess_forecast(country: Country, van: Van, now: Ticks, forecast: Forecast) -> Prospect {
+  claim result.forecast == some(forecast)
+  claim every row in result.rows { row.has_quickest_trip(country, van, now) }
+
+  rows = forecast.chances.map(chance => {
+    row_for(country, van, now, earliest_in(chance.field, forecast.landings), chance.percent)
+  })
+
+  Prospect { forecast, rating: rating(rows, forecast.landings), rows: likeliest(rows) }
 }
 
 // Once she has picked a field, the plan goes by that one flight.
-fn certainty(landing: Landing) -> Forecast {
-  Forecast {
-    chances: [Chance { field: landing.field, percent: 100 }],
-    track: [],
-    landings: [landing],
-  }
+fn assess_landing(country: Country, van: Van, now: Ticks, landing: Landing) -> Prospect {
+  claim result.forecast is none
+  claim every row in result.rows { row.has_quickest_trip(country, van, now) }
+
+  row = row_for(country, van, now, landing, percent: 100)
+  Prospect { forecast: none, rating: row.points(landing.touchdown), rows: [row] }
 }
 
-fn row_for(country: Country, van: Van, now: Ticks, chance: Chance, landings: [Landing]) -> Row {
+fn earliest_in(field: Size, landings: [Landing]) -> Landing {
+  touchdowns = landings.filter(each => each.field == field).map(each => each.touchdown)
+  touchdown = touchdowns.min() else panic("a field only has a chance if a flight lands in it")
+  Landing { field, touchdown }
+}
+
+fn row_for(country: Country, van: Van, now: Ticks, earliest: Landing, percent: Int) -> Row {
   claim result.has_quickest_trip(country, van, now)
 
-  gate = country.fields[chance.field].landing_gate()
-  touchdowns = landings.filter(each => each.field == chance.field).map(each => each.touchdown)
-  Row {
-    field: chance.field,
-    percent: chance.percent,
-    trip: Trip.quickest(country, van, now, gate.lane),
-    touchdown: touchdowns.min() else panic("a field only has a chance if a flight lands in it"),
-  }
+  gate = country.fields[earliest.field].landing_gate()
+  trip = Trip.quickest(country, van, now, gate.lane)
+  Row { field: earliest.field, percent, trip, touchdown: earliest.touchdown }
 }
 
 // The mean score, if the van always made for the right gate. Every landing has to have its row.
 fn rating(rows: [Row], landings: [Landing]) -> Int {
   total = landings.sum(landing => {
     row = rows.first_where(each => each.field == landing.field) else panic("it has a row")
-    score.points(max(row.trip.arrival - landing.touchdown, 0))
+    row.points(landing.touchdown)
   })
 
   total / landings.size
