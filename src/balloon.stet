@@ -18,20 +18,20 @@ const approach_step = 90
 pub type Stage = drifting | landing | down(Ticks)
 
 // A field, with where she was and the wind that she was in when she judged it the best.
-pub data Choice { field: Size, from: Point, wind: Wind }
+pub data Aim { field: Size, from: Point, wind: Wind }
 
 pub type Balloon {
   pub readonly at: Point,
   // She always has a field in view while she drifts, and keeps to it once she's landing.
-  pub readonly choice: Choice,
+  pub readonly aim: Aim,
   pub readonly stage: Stage = :drifting,
 }
-  claim if @stage is :drifting { @choice.from == @at }
+  claim if @stage is :drifting { @aim.from == @at }
   claim if @stage is :drifting { @at.tile().is_on_map() }
 
 pub spec fn Balloon.obeys_pilot(self, fields: [Field]) -> Bool {
-  pilot.is_best_field(fields, @choice.field, @choice.from, @choice.wind)
-    and (@stage is not :down(_) or @at == fields[@choice.field].area.middle())
+  pilot.is_best_field(fields, @aim.field, @aim.from, @aim.wind)
+    and (@stage is not :down(_) or @at == fields[@aim.field].area.middle())
 }
 
 // She's over the map there, with a field downwind that she could land in.
@@ -47,18 +47,18 @@ pub fn Balloon.aloft(fields: [Field], at: Point, wind: Wind) -> Balloon? {
   claim if result is some(balloon) {
     balloon.obeys_pilot(fields)
       and balloon.at == at
-      and balloon.choice.wind == wind
+      and balloon.aim.wind == wind
       and balloon.stage is :drifting
   }
 
   if not at.tile().is_on_map() { return none }
   field = try pilot.choose_field(fields, at, wind)
-  Balloon { at, choice: Choice { field, from: at, wind } }
+  Balloon { at, aim: Aim { field, from: at, wind } }
 }
 
 // The gate of her field, once she has picked one.
 pub fn Balloon.gate(self, fields: [Field]) -> Gate? {
-  if @stage is :drifting { none } else { fields[@choice.field].gate }
+  if @stage is :drifting { none } else { fields[@aim.field].gate }
 }
 
 // Flies for the tick that ends at `now`.
@@ -67,14 +67,12 @@ pub fn Balloon.fly(edit self, fields: [Field], wind: Wind, now: Ticks) {
 
   // While she drifts she goes with the wind, and judges the fields by it.
   claim if old @stage is :drifting and @at != old @at {
-    @at == wind.carry(old @at) and @choice.from == @at and @choice.wind == wind
+    @at == wind.carry(old @at) and @aim.from == @at and @aim.wind == wind
   }
 
   // She picks her field from where she is. If she goes no further, it's the one that she had in
   // view.
-  claim if old @stage is :drifting {
-    @choice.from == @at and (@at != old @at or @choice == old @choice)
-  }
+  claim if old @stage is :drifting { @aim.from == @at and (@at != old @at or @aim == old @aim) }
 
   // She stops drifting only when her fuel is gone, or to stay over the map with a field downwind.
   claim if old @stage is :drifting {
@@ -88,25 +86,25 @@ pub fn Balloon.fly(edit self, fields: [Field], wind: Wind, now: Ticks) {
 
   // On her way down she never jumps, and all but a little of each step takes her toward her field.
   // A step of 90 is 22.5 m, and the rest is rounding. She's down once she's within a step.
-  claim if old @stage is :landing and fields.get(@choice.field) is some(field) {
+  claim if old @stage is :landing and fields.get(@aim.field) is some(field) {
     is_step_toward(field.area.middle(), old @at, @at, is_last: @stage is :down(_))
   }
 
   // Each tick uses up one of the steps that are left, and she touches down on the last.
-  claim if old @stage is :landing and fields.get(@choice.field) is some(field) {
+  claim if old @stage is :landing and fields.get(@aim.field) is some(field) {
     steps_down(old @at, field.area.middle())
       == 1 + if @stage is :down(_) { 0 } else { steps_down(@at, field.area.middle()) }
   }
 
   // She never drifts on without fuel, changes her mind about a field or takes off again.
   claim if now >= fuel_time { @stage is not :drifting }
-  claim if old @stage is not :drifting { @choice == old @choice and @stage is not :drifting }
+  claim if old @stage is not :drifting { @aim == old @aim and @stage is not :drifting }
   claim if old @stage is :down(_) { self == old self }
   claim if old @stage is not :down(_) and @stage is :down(time) { time == now }
 
   match @stage {
     :drifting => @drift(fields, wind, now)
-    :landing => @approach(fields[@choice.field].area.middle(), now)
+    :landing => @approach(fields[@aim.field].area.middle(), now)
     :down(_) => {}
   }
 }
@@ -143,7 +141,7 @@ fn Balloon.approach(edit self, target: Point, now: Ticks) {
   claim is_step_toward(target, old @at, @at, is_last: @stage is :down(_))
   claim steps_down(old @at, target)
     == 1 + if @stage is :down(_) { 0 } else { steps_down(@at, target) }
-  claim @choice == old @choice and (@stage is :landing or @stage == :down(now))
+  claim @aim == old @aim and (@stage is :landing or @stage == :down(now))
 
   if next_in_the_air(@at, target) is some(next) {
     @at = next
@@ -170,9 +168,9 @@ fn next_in_the_air(from: Point, target: Point) -> Point? {
 pub fn Balloon.time_to_land(self, fields: [Field]) -> Ticks {
   require @stage is :landing
   claim terminates
-  claim result == steps_down(@at, fields[@choice.field].area.middle())
+  claim result == steps_down(@at, fields[@aim.field].area.middle())
 
-  target = fields[@choice.field].area.middle()
+  target = fields[@aim.field].area.middle()
   var at = @at, time: Ticks = 1
   while next_in_the_air(at, target) is some(next) {
     invariant time - 1 + steps_down(at, target) == steps_down(@at, target)

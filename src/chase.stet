@@ -76,7 +76,7 @@ pub type Chase {
   claim @country.has_gates_in_reach_of(@van.at)
   // So she's never left standing where no road leads.
   claim if @balloon.stage is not :drifting {
-    @country.fields[@balloon.choice.field].gate is some(gate) and @country.joins(@van.at, gate.lane)
+    @country.fields[@balloon.aim.field].gate is some(gate) and @country.joins(@van.at, gate.lane)
   }
   // Each track ends where its traveler is now, and hers has a place for every tick in the air.
   claim @flight.last() == some(@balloon.at) and @drive.last() == some(@van.at)
@@ -90,7 +90,7 @@ pub type Chase {
   }
 
 spec fn Chase.is_van_outside_her_field(self) -> Bool {
-  @country.fields.get(@balloon.choice.field)?.gate is some(gate) and gate.lane == @van.at
+  @country.fields.get(@balloon.aim.field)?.gate is some(gate) and gate.lane == @van.at
 }
 
 pub fn Chase.new(take setting: Setting) -> Chase {
@@ -208,8 +208,8 @@ pub fn Chase.after_call(self, request: Request) -> Chase {
 pub fn Chase.tick(edit self) {
   // She drifts with the real wind at the height that the calls have put her at.
   claim if old @balloon.stage is :drifting and @balloon.at != old @balloon.at {
-    @balloon.choice.wind == @weather.wind_at(@radio.level_at(old @now), old @now)
-      and @balloon.at == @balloon.choice.wind.carry(old @balloon.at)
+    @balloon.aim.wind == @weather.wind_at(@radio.level_at(old @now), old @now)
+      and @balloon.at == @balloon.aim.wind.carry(old @balloon.at)
   }
 
   // Nothing else moves her or holds her up, so all that `fly` claims is true of the chase.
@@ -330,7 +330,7 @@ pub fn Chase.is_van_at_gate(self) -> Bool { @meeting_gate()?.lane == some(@van.a
 pub fn Chase.has_met(self) -> Bool {
   claim result
     == (@balloon.stage is :down(_)
-      and @country.fields[@balloon.choice.field].gate is some(gate)
+      and @country.fields[@balloon.aim.field].gate is some(gate)
       and gate.lane == @van.at)
 
   @balloon.stage is :down(_) and @is_van_at_gate()
@@ -345,7 +345,7 @@ pub fn Chase.countdown(self) -> Ticks {
 }
 
 spec fn Chase.countdown_ends_at(self) -> Int {
-  @now + steps_down(@balloon.at, @country.fields[@balloon.choice.field].area.middle())
+  @now + steps_down(@balloon.at, @country.fields[@balloon.aim.field].area.middle())
 }
 
 // Where and when she touches down, once she has picked a field.
@@ -356,7 +356,7 @@ pub fn Chase.certain_landing(self) -> Landing? {
     :down(time) => time
   }
 
-  Landing { field: @balloon.choice.field, touchdown }
+  Landing { field: @balloon.aim.field, touchdown }
 }
 
 // How long she has stood in her field.

@@ -34,7 +34,7 @@ fn is_van_in_time(setting: Setting, plan: Radio) -> Bool {
     now += 1
   }
 
-  gate = country.fields[balloon.choice.field].landing_gate()
+  gate = country.fields[balloon.aim.field].landing_gate()
   route = routes.quickest(country, setting.van_start, gate.lane)
     else panic("every gate is on the network")
   route.sum(tile => van.crossing_time(country, tile)) + spare_time <= now

@@ -90,7 +90,7 @@ fn fly_trial(fields: [Field], known: Knowledge, guess: Guess) -> Trial? {
     decreases (
       if balloon.stage is :drifting { 1 + max(fuel_time - time, 0) } else { 0 },
       if balloon.stage is :landing {
-        1 + balloon.at.distance_to(fields[balloon.choice.field].area.middle())
+        1 + balloon.at.distance_to(fields[balloon.aim.field].area.middle())
       } else {
         0
       },
@@ -101,7 +101,7 @@ fn fly_trial(fields: [Field], known: Knowledge, guess: Guess) -> Trial? {
     time += 1
   }
 
-  Trial { field: balloon.choice.field, track }
+  Trial { field: balloon.aim.field, track }
 }
 
 // Her field in view goes by the wind that last carried her, so it's still the old level's as she

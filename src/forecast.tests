@@ -124,7 +124,7 @@ test "if the winds hold, she flies just the course that was forecast" (
   }
 
   expect flown == expected.track and chase.now == expected.landings[0].touchdown
-  expect expected.chances.any(chance => chance.field == chase.balloon.choice.field)
+  expect expected.chances.any(chance => chance.field == chase.balloon.aim.field)
 }
 
 test "it still names her field as she reaches a wind that leads to none" {
@@ -148,12 +148,10 @@ test "if the winds hold, the forecast at each tick around a change of level is h
   var setting = sketches.along_one_lane(12)
   for x in [3, 6, 9] { setting.country.add_field(plot(x, 1)) }
   setting.balloon = Balloon.aloft(
-    setting.country.fields, setting.balloon.at, setting.balloon.choice.wind,
+    setting.country.fields, setting.balloon.at, setting.balloon.aim.wind,
   ) else panic("no field")
   other = [lower, upper].map(bearing => Wind.blowing(F64(15 * bearing), 9.0))
-  setting.weather = Weather {
-    spells: [[other[0], setting.balloon.choice.wind, other[1], other[1]]],
-  }
+  setting.weather = Weather { spells: [[other[0], setting.balloon.aim.wind, other[1], other[1]]] }
 
   var chase = Chase.new(setting), forecasts = List<(Int, Forecast?)>()
   call_at = wait % 100

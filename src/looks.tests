@@ -44,7 +44,7 @@ test "without colors, just the lane outside her gate stands out, wherever that g
     for lane in inside.neighbors().filter(tile => setting.country.is_road(tile)) {
       setting.country.fields[0].gate = Gate { inside, lane }
       start = Point { ..area.middle(), x: 0 }
-      setting.balloon = Balloon.aloft(setting.country.fields, start, setting.balloon.choice.wind)
+      setting.balloon = Balloon.aloft(setting.country.fields, start, setting.balloon.aim.wind)
         else panic("no field")
       expect standing_out(landed(setting)) == Set.of([lane])
     }
@@ -70,7 +70,7 @@ test "without colors, the route has no gap wherever the balloon is over it" {
   var setting = sketches.along_one_lane(8)
   start = Point { x: 250 * each(0..30), y: 500 }
   setting.balloon =
-    Balloon.aloft(setting.country.fields, start, setting.balloon.choice.wind) else panic("no field")
+    Balloon.aloft(setting.country.fields, start, setting.balloon.aim.wind) else panic("no field")
   chase = Chase.new(setting)
   trip = Trip.quickest(chase.country, chase.van, chase.now, Tile { x: 5, y: 0 })
   expect standing_out(chase, trip) == Set.of(trip.tiles[1..])

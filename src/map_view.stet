@@ -78,7 +78,7 @@ fn draw_route(edit frame: Frame, country: Country, route: Trip?) {
 
 pub fn draw_meeting_place(edit frame: Frame, chase: Chase) {
   gate = chase.meeting_gate() else return
-  for tile in chase.country.fields[chase.balloon.choice.field].area.tiles() {
+  for tile in chase.country.fields[chase.balloon.aim.field].area.tiles() {
     paint(edit frame, tile, looks.her_field)
   }
 

@@ -285,7 +285,7 @@ test "her field is marked, and the result has both tracks from end to end" (map_
     driven.add(chase.van.at)
   }
 
-  field = Set.of(chase.country.fields[chase.balloon.choice.field].area.tiles())
+  field = Set.of(chase.country.fields[chase.balloon.aim.field].area.tiles())
   during = Picture.of_map((edit frame) => draw_chase(edit frame, chase, none))
   expect field.has_all(during.tiles_with("╳")) and during.tiles_with("╳#()").has_all(field)
   expect flown.has_all(during.tiles_with("•")) and during.tiles_with("•").size > 0

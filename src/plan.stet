@@ -68,7 +68,7 @@ pub fn Plan.new(chase: Chase) -> Plan {
         if chase.balloon.stage is :drifting {
           row.percent <= 95
         } else {
-          row.percent == 100 and row.field == chase.balloon.choice.field
+          row.percent == 100 and row.field == chase.balloon.aim.field
         }
       }
     }
@@ -100,7 +100,7 @@ pub proof fn plan_uses_only_what_the_crew_knows(a: Chase, b: Chase, choice: Choi
   require a.reports == b.reports and a.radio == b.radio and a.now == b.now
   require a.country == b.country and a.van == b.van
   require a.balloon.at == b.balloon.at and a.balloon.stage == b.balloon.stage
-  require a.balloon.stage is :drifting or a.balloon.choice.field == b.balloon.choice.field
+  require a.balloon.stage is :drifting or a.balloon.aim.field == b.balloon.aim.field
 
   claim if outcome_of(a, choice) returns first {
     if outcome_of(b, choice) returns second { first == second }

@@ -85,7 +85,7 @@ test "once she has picked, the only row is what really happens, and the rating i
   crew.drive_to(edit chase, gate.lane)
   expect row.percent == 100 and row.trip.arrival == chase.now
   crew.run_until_down(edit chase)
-  expect chase.balloon.stage == :down(row.touchdown) and chase.balloon.choice.field == row.field
+  expect chase.balloon.stage == :down(row.touchdown) and chase.balloon.aim.field == row.field
   expect ratings_in(plan) == [score.points(chase.wait()), none, none]
 }
 

@@ -29,7 +29,7 @@ test "a call's mark shows over the van's start, and a later mark covers it" {
   setting.balloon = Balloon.aloft(
     setting.country.fields,
     setting.van_start.middle(),
-    setting.balloon.choice.wind,
+    setting.balloon.aim.wind,
   ) else panic("no field")
   expect result_of(finished(setting, [(0, :climb)])).at(setting.van_start) == "G↑"
   expect result_of(finished(setting, [(0, :climb), (24, :descend)])).at(setting.van_start) == "G↓"

@@ -13,7 +13,7 @@ pub data Setting { country: Country, weather: Weather, balloon: Balloon, van_sta
 // possible to be there when she lands.
 pub fn Setting.new(map_number: u32) -> Setting {
   claim result.balloon.obeys_pilot(result.country.fields) and result.balloon.stage is :drifting
-  claim result.balloon.choice.wind == result.weather.wind_at(launch_level, 0)
+  claim result.balloon.aim.wind == result.weather.wind_at(launch_level, 0)
   claim result.country.has_gates_in_reach_of(result.van_start)
 
   var rng = random.new(map_number)
