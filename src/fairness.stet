@@ -4,38 +4,40 @@ import ./game_time { Ticks }
 import ./radio { Radio, Request }
 import ./routes
 import ./setting { Setting }
-import ./van
+import ./trip { Trip }
+import ./van { Van }
 
-// Time in hand, since a player doesn't take every turn perfectly.
-const spare_time = game_time.ticks_per_minute
+// Time in hand, since a player doesn't take every turn perfectly. It's 1:55. Even a tick more or
+// less would change the map that some numbers deal.
+const spare_time = 115 / game_time.seconds_per_tick
 
 // Returns calls that let the van reach her gate before she lands, if it finds any. It tries no
 // call, one call, and the same call twice running.
 pub fn winning_calls(setting: Setting) -> Radio? {
-  var plans: List<Radio> = [Radio.new()]
+  var candidates: List<Radio> = [Radio.new()]
   for start in 0..fuel_time by radio.delay {
     for request in Request.all {
-      var plan = Radio.new()
+      var called = Radio.new()
       for time in [start, start + radio.delay] {
-        plan.call(request, time, fuel_time) catch _ { break }  // She'd refuse this one.
-        plans.push(plan)
+        called.call(request, time, fuel_time) catch _ { break }  // She'd refuse this one.
+        candidates.push(called)
       }
     }
   }
 
-  plans.first_where(plan => is_van_in_time(setting, plan))
+  candidates.first_where(called => is_van_in_time(setting, called))
 }
 
-fn is_van_in_time(setting: Setting, plan: Radio) -> Bool {
+fn is_van_in_time(setting: Setting, called: Radio) -> Bool {
   country = setting.country
   var balloon = copy setting.balloon, now: Ticks = 0
   while balloon.stage is not :down(_) {
-    balloon.fly(country.fields, setting.weather.wind_at(plan.level_at(now), now), now + 1)
+    balloon.fly(country.fields, setting.weather.wind_at(called.level_at(now), now), now + 1)
     now += 1
   }
 
   gate = country.fields[balloon.aim.field].landing_gate()
   route = routes.quickest(country, setting.van_start, gate.lane)
     else panic("every gate is on the network")
-  route.sum(tile => van.crossing_time(country, tile)) + spare_time <= now
+  Trip.along(country, Van.new(setting.van_start, :east), 0, route).arrival + spare_time <= now
 }

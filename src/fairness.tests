@@ -15,11 +15,17 @@ test "every map can be played for full marks" (map_number: u32) {
   expect chase.has_met() and chase.wait() == 0
 }
 
-test "a chase is only fair if the van has a minute in hand" {
-  // She's down after 161 ticks, and these drives take 144 and 150.
-  (start, fords, is_fair) = each((0, 5, true), (2, 6, false))
+test "a chase is only fair if the van has 1:55 in hand" {
+  // She's down after 161 ticks, and the van can be at her gate after 133 or 139.
+  (start, first_ford, is_fair) = each((0, 2, true), (17, 10, false))
   var setting = Setting { ..sketches.along_one_lane(8), van_start: Tile { x: start, y: 0 } }
-  for x in 2..2 + fords { setting.country.lay(Tile { x, y: 0 }, :ford) }
+  for x in 0..=17 {
+    setting.country.lay(
+      Tile { x, y: 0 },
+      if first_ford <= x < first_ford + 5 { :ford } else { :lane },
+    )
+  }
+
   expect (winning_calls(setting) is not none) == is_fair
 }
 

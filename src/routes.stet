@@ -1,4 +1,9 @@
-// Finds the quickest way to drive somewhere.
+// Finds the quickest way from one tile to another, with the graph library's search.
+//
+// It's for judging a whole drive from the van's start: in dealing a map, which may take many
+// searches, and for the result's best route. It's several times as fast as `Trip.quickest`, but
+// nothing is proved of it, and it may break a tie differently from each tile, so don't show it to a
+// player who's driving. The two searches are kept apart so that the tests can compare them.
 import graph { Network }
 import ./country { Country }
 import ./grid { Tile, whole_map }

@@ -1,4 +1,7 @@
 // The quickest way on for the van from wherever it is, and when that gets it there.
+//
+// Use this for any route or time that the player drives by. It's proved to be the quickest, and
+// doesn't switch to an equally quick route as it's followed. routes.stet has the other search.
 part proofs/trip
 
 import ./country { Country, Route, is_road_step }
@@ -37,10 +40,22 @@ pub fn Trip.quickest(country: Country, van: Van, now: Ticks, goal: Tile) -> Trip
     no_route_beats_the_signposts(signposts, country, goal, route, 1)
   }
 
-  // Even a van that's ready to leave its tile takes a tick to do so.
-  time = if van.at == goal { 0 } else { max(van.delay, 1) + signposts.way_from(van.at).time }
+  time = if van.at == goal { 0 } else { time_to_leave(van) + signposts.way_from(van.at).time }
   Trip { tiles, arrival: now + time }
 }
+
+// The trip by a route that has been found some other way, timed by the same clock.
+pub fn Trip.along(country: Country, van: Van, now: Ticks, tiles: [Tile]) -> Trip {
+  require tiles.first() == some(van.at)
+  claim result.tiles == tiles and result.arrival == now + driving_time(country, van, tiles)
+
+  if tiles.size == 1 { return Trip { tiles, arrival: now } }
+  crossing = tiles[1..tiles.size - 1].sum(tile => crossing_time(country, tile))
+  Trip { tiles, arrival: now + time_to_leave(van) + crossing }
+}
+
+// Even a van that's ready to leave its tile takes a tick to do so.
+fn time_to_leave(van: Van) -> Ticks { max(van.delay, 1) }
 
 // It keeps to the roads, it arrives when it says, and no other route would arrive sooner.
 pub spec fn Trip.is_quickest(self, country: Country, van: Van, now: Int, goal: Tile) -> Bool {

@@ -86,7 +86,8 @@ test "a search from the van's end finds no quicker way" (
   setting = Setting.new(map_number)
   (van, goal) = van_and_gate(setting, keys, gate)
   other = routes.quickest(setting.country, van.at, goal) else panic("no road leads there")
-  tiles = Trip.quickest(setting.country, van, 0, goal).tiles
-  expect tiles.sum(tile => crossing_time(setting.country, tile))
+  trip = Trip.quickest(setting.country, van, 0, goal)
+  expect Trip.along(setting.country, van, 0, other).arrival == trip.arrival
+  expect trip.tiles.sum(tile => crossing_time(setting.country, tile))
     == other.sum(tile => crossing_time(setting.country, tile))
 }
