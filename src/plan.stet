@@ -1,7 +1,9 @@
 // What each choice of call would lead to, as far as the crew can tell, and which one is selected.
+part proofs/plan
+
 import ./chase { Chase }
 import ./country { Country }
-import ./forecast { Forecast, Landing }
+import ./forecast { Chance, Forecast, Landing }
 import ./game_time { Ticks }
 import ./radio { Request }
 import ./score
@@ -95,20 +97,6 @@ spec fn previews_call(outcome: Outcome, chase: Chase, request: Request) -> Bool 
   }
 }
 
-// Whatever the real winds are, and whichever field she has in view, the plan is the same.
-pub proof fn plan_uses_only_what_the_crew_knows(a: Chase, b: Chase, choice: Choice) {
-  require a.reports == b.reports and a.radio == b.radio and a.now == b.now
-  require a.country == b.country and a.van == b.van
-  require a.balloon.at == b.balloon.at and a.balloon.stage == b.balloon.stage
-  require a.balloon.stage is :drifting or a.balloon.aim.field == b.balloon.aim.field
-
-  claim if outcome_of(a, choice) returns first {
-    if outcome_of(b, choice) returns second { first == second }
-  }
-
-  claim choice.made_in(a).call_mark() == choice.made_in(b).call_mark()
-}
-
 pub fn Plan.outcome(self, choice: Choice) -> Outcome { @outcomes[Int(choice)] }
 
 // The shading and the dots for the selected choice.
@@ -158,36 +146,41 @@ fn outcome_as_it_stands(chase: Chase) -> Outcome {
 
 fn assess_forecast(country: Country, van: Van, now: Ticks, forecast: Forecast) -> Prospect {
   claim result.forecast == some(forecast)
+  claim every row in result.rows {
+    any chance in forecast.chances { row.percent == chance.percent }
+  }
+
   claim every row in result.rows { row.has_quickest_trip(country, van, now) }
 
-  rows = forecast.chances.map(chance => {
-    row_for(country, van, now, earliest_in(chance.field, forecast.landings), chance.percent)
-  })
-
+  rows = forecast.chances.map(chance => row_for(country, van, now, chance, forecast.landings))
   Prospect { forecast, rating: rating(rows, forecast.landings), rows: likeliest(rows) }
 }
 
 // Once she has picked a field, the plan goes by that one flight.
 fn assess_landing(country: Country, van: Van, now: Ticks, landing: Landing) -> Prospect {
   claim result.forecast is none
+  claim every row in result.rows { row.percent == 100 and row.field == landing.field }
   claim every row in result.rows { row.has_quickest_trip(country, van, now) }
 
-  row = row_for(country, van, now, landing, percent: 100)
+  trip = trip_to_field(country, van, now, landing.field)
+  row = Row { field: landing.field, percent: 100, trip, touchdown: landing.touchdown }
   Prospect { forecast: none, rating: row.points(landing.touchdown), rows: [row] }
 }
 
-fn earliest_in(field: Size, landings: [Landing]) -> Landing {
-  touchdowns = landings.filter(each => each.field == field).map(each => each.touchdown)
-  touchdown = touchdowns.min() else panic("a field only has a chance if a flight lands in it")
-  Landing { field, touchdown }
-}
-
-fn row_for(country: Country, van: Van, now: Ticks, earliest: Landing, percent: Int) -> Row {
+fn row_for(country: Country, van: Van, now: Ticks, chance: Chance, landings: [Landing]) -> Row {
   claim result.has_quickest_trip(country, van, now)
 
-  gate = country.fields[earliest.field].landing_gate()
-  trip = Trip.quickest(country, van, now, gate.lane)
-  Row { field: earliest.field, percent, trip, touchdown: earliest.touchdown }
+  touchdowns = landings.filter(each => each.field == chance.field).map(each => each.touchdown)
+  Row {
+    field: chance.field,
+    percent: chance.percent,
+    trip: trip_to_field(country, van, now, chance.field),
+    touchdown: touchdowns.min() else panic("a field only has a chance if a flight lands in it"),
+  }
+}
+
+fn trip_to_field(country: Country, van: Van, now: Ticks, field: Size) -> Trip {
+  Trip.quickest(country, van, now, country.fields[field].landing_gate().lane)
 }
 
 // The mean score, if the van always made for the right gate. Every landing has to have its row.

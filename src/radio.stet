@@ -14,13 +14,13 @@ pub table Request | step: Int {
 pub data Call { made_at: Ticks, request: Request, level: Level }
 
 // When a call that's made at this time takes effect.
-fn due_time(made_at: Ticks) -> Ticks {
+fn due_time(made_at: Ticks) -> Int {
   claim (result - made_at) * game_time.seconds_per_tick == 120
 
   made_at + delay
 }
 
-pub fn Call.due_at(self) -> Ticks { due_time(@made_at) }
+pub fn Call.due_at(self) -> Int { due_time(@made_at) }
 
 pub type Refusal = no_calls_left | still_answering | too_high | too_low | too_late
 

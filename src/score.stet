@@ -1,4 +1,6 @@
 // What a chase is worth.
+part proofs/score
+
 import ./game_time { Ticks, ticks_per_minute }
 
 const full_marks = 100
@@ -15,12 +17,6 @@ pub fn points(wait: Ticks) -> Int {
   claim 60 * result <= sixtieths < 60 * (result + 1)
 
   max(full_marks - (wait * points_per_minute).ceil_div(ticks_per_minute), 0)
-}
-
-pub proof fn a_longer_wait_never_scores_more(shorter: Ticks, longer: Ticks) {
-  require shorter <= longer
-
-  claim points(longer) <= points(shorter)
 }
 
 test points {
