@@ -208,13 +208,8 @@ pub fn Chase.after_call(self, request: Request) -> Chase {
 }
 
 pub fn Chase.tick(edit self) {
-  // She drifts with the real wind at the height that the calls have put her at.
-  claim if old @balloon.stage is :drifting and @balloon.at != old @balloon.at {
-    @balloon.aim.wind == @weather.wind_at(@radio.level_at(old @now), old @now)
-      and @balloon.at == @balloon.aim.wind.carry(old @balloon.at)
-  }
-
-  // Nothing else moves her or holds her up, so all that `fly` claims is true of the chase.
+  // She flies in the real wind at the height that the calls have put her at. Nothing else moves her
+  // or holds her up, so all that `fly` claims is true of the chase.
   spec real_wind = (old @weather).wind_at((old @radio).level_at(old @now), old @now)
   claim @balloon == (old @balloon).flown(@country.fields, real_wind, @now)
 
