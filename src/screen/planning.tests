@@ -1,5 +1,6 @@
 // The plan's panel and keys.
 import /src/app { App }
+import /src/picture { map_width }
 import /src/player { Game, down, left, right, up }
 
 test "the plan rates each choice and lists its fields, and Escape leaves all as it was" {
@@ -122,4 +123,24 @@ test "once she has picked a field, the plan lists only that" {
 
   // Only her gate is lit.
   expect game.map().lit_tiles().size == 1 and not game.screen().contains("Van there")
+}
+
+test "the first chase in README.md goes as it says" {
+  var game = Game.new(12)
+  game.press("?\rv" + down)
+  expect game.picture().crop(map_width + 1, 1, 21, 8).text() == """
+    PLAN           rating
+     No call           17
+    ►Climb             40
+     Descend           26
+
+    FIELD       van lands
+    ►A  37%   23:35 17:10
+     B  29%   28:05 18:20
+    """
+
+  route = game.map().lit_tiles()
+  game.press("\r")
+  game.expect_shown(["Will do. I'll be at 900 m in 2:00."])
+  expect game.app.is_clock_running() and game.map().lit_tiles() == route and route.size > 0
 }
